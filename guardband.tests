@@ -1,0 +1,52 @@
+const shaft = Tolerance { lower: 9.95, upper: 10.05, unit: :mm }
+const micrometer = Gauge { uncertainty: 0.008 }
+
+fn Limits.values(self) -> (Measure?, Measure?) { (@lower?.value, @upper?.value) }
+fn Limits.bands(self) -> (Measure?, Measure?) { (@lower?.band, @upper?.band) }
+
+test "each limit moves inward by a fraction of the uncertainty" {
+  limits = tighten(shaft, micrometer, :fraction(0.75))
+  expect limits.values() == (9.956, 10.044)
+  expect limits.bands() == (0.006, 0.006)
+}
+
+test "a fraction of zero, or a perfect gauge, leaves the spec limits" {
+  expect tighten(shaft, micrometer, :fraction(0)).values() == (9.95, 10.05)
+  expect tighten(shaft, Gauge { uncertainty: 0 }, :fraction(3)).values() == (9.95, 10.05)
+}
+
+test "a one-sided tolerance gets one limit" {
+  flatness = Tolerance { upper: 0.05, unit: :mm }
+  expect tighten(flatness, micrometer, :fraction(1)).values() == (none, 0.042)
+
+  cold_start = Tolerance { lower: -40, unit: :other("°C") }
+  expect tighten(cold_start, Gauge { uncertainty: 0.5 }, :fraction(1)).values() == (-39.5, none)
+}
+
+test "a band that needs more than nine places is rounded up" {
+  limits = tighten(shaft, Gauge { uncertainty: 0.000000001 }, :fraction(0.01))
+  expect limits.values() == (9.950000001, 10.049999999)
+}
+
+test "bands that meet or cross are refused" {
+  expect tighten(shaft, Gauge { uncertainty: each(0.05, 0.06) }, :fraction(1)) fails :window_closed
+
+  limits = tighten(shaft, Gauge { uncertainty: 0.049999999 }, :fraction(1))
+  expect limits.values() == (9.999999999, 10.000000001)
+}
+
+test "a tolerance that makes no sense is refused" {
+  expect tighten(Tolerance { unit: :mm }, micrometer, :fraction(1)) fails :no_spec_limit
+
+  backward = Tolerance { lower: 10, upper: each(9, 10), unit: :mm }
+  expect tighten(backward, micrometer, :fraction(0)) fails :spec_out_of_order
+}
+
+test "the largest numbers are handled, or refused for the right reason" {
+  largest = Measure.units(Int.max_value())
+  widest = Tolerance { lower: Measure.units(Int.min_value()), upper: largest, unit: :m }
+  worst = Gauge { uncertainty: largest }
+  expect tighten(widest, worst, :fraction(1)).values() == (-0.000000001, 0)
+  expect tighten(widest, worst, :fraction(9_000_000_000)) fails :window_closed
+  expect tighten(Tolerance { lower: 1, unit: :m }, worst, :fraction(1)) fails :out_of_range
+}

@@ -1,0 +1,74 @@
+// Accept limits, and the rules that hold for all of them. Only this package can make or change one.
+
+part of guardband
+
+pub type Limit {
+  pub readonly value: Measure,
+  pub readonly spec_limit: Measure,
+  // How far the value is inside the spec limit.
+  pub readonly band: Measure,
+}
+
+// A side has a limit if the tolerance had one there.
+pub type Limits { pub readonly lower: Limit?, pub readonly upper: Limit?, pub readonly unit: Unit }
+  claim @lower is not none or @upper is not none
+  claim if @lower is some(lower) and @upper is some(upper) { lower.value < upper.value }
+  claim if @lower is some(limit) { limit.band == limit.value - limit.spec_limit }
+  claim if @upper is some(limit) { limit.band == limit.spec_limit - limit.value }
+  claim if @lower is some(limit) { limit.value >= limit.spec_limit }
+  claim if @upper is some(limit) { limit.value <= limit.spec_limit }
+
+// A count of a Measure's smallest steps, with room for an answer that's too large to be a Measure.
+type WideUnits = i128 where -(1 << 100) <= it <= 1 << 100
+
+// A limit that hasn't been checked yet.
+data Draft { value: WideUnits, spec_limit: WideUnits }
+
+fn Draft.moved(spec_limit: Measure, distance: i128) -> Draft {
+  require -(1 << 99) <= distance <= 1 << 99
+
+  Draft { value: distance + spec_limit.units, spec_limit: spec_limit.units }
+}
+
+// Moves each spec limit inward by `band` units.
+fn Limits.inset(tolerance: Tolerance, band: i128) -> Limits fails Refusal {
+  require 0 <= band <= 1 << 99
+  proved require tolerance.lower is not none or tolerance.upper is not none
+
+  lower = tolerance.lower.map(spec_limit => Draft.moved(spec_limit, band))
+  upper = tolerance.upper.map(spec_limit => Draft.moved(spec_limit, -band))
+  Limits.from_drafts(lower, upper, tolerance.unit)
+}
+
+// All Limits are made here.
+fn Limits.from_drafts(lower: Draft?, upper: Draft?, unit: Unit) -> Limits fails Refusal {
+  proved require lower is not none or upper is not none
+  proved require if lower is some(draft) { draft.value >= draft.spec_limit }
+  proved require if upper is some(draft) { draft.value <= draft.spec_limit }
+
+  if lower is some(low) and upper is some(high) and low.value >= high.value { fail :window_closed }
+  Limits {
+    lower: lower.map(draft => draft.finish(band: draft.value - draft.spec_limit)),
+    upper: upper.map(draft => draft.finish(band: draft.spec_limit - draft.value)),
+    unit,
+  }
+}
+
+fn Draft.finish(self, band: i128) -> Limit fails Refusal {
+  Limit { value: to_measure(@value), spec_limit: to_measure(@spec_limit), band: to_measure(band) }
+}
+
+fn to_measure(units: i128) -> Measure fails Refusal {
+  Measure.units(Int.of(units) else fail :out_of_range)
+}
+
+spec fn Limits.is_for(self, tolerance: Tolerance) -> Bool {
+  @lower?.spec_limit == tolerance.lower
+    and @upper?.spec_limit == tolerance.upper
+    and @unit == tolerance.unit
+}
+
+spec fn Limits.has_bands_of(self, units: Int) -> Bool {
+  (if @lower is some(limit) { limit.band.units == units })
+    and (if @upper is some(limit) { limit.band.units == units })
+}
