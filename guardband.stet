@@ -5,6 +5,8 @@ pub module
 
 part limits
 
+import ./risk
+
 must not panic
 
 // A reading, a limit or a band. It's an exact decimal, so 10.05 means just what the drawing says.
@@ -22,13 +24,23 @@ pub data Tolerance { lower: Measure? = none, upper: Measure? = none, unit: Unit 
 // An expanded uncertainty, in the tolerance's unit.
 pub type Uncertainty = Measure where it >= 0
 
-pub data Gauge { uncertainty: Uncertainty }
+// The k on a calibration certificate: the expanded uncertainty is k standard deviations.
+pub type CoverageFactor = Decimal(9) where it > 0
+
+pub data Gauge { uncertainty: Uncertainty, coverage_factor: CoverageFactor = 2 }
 
 // A multiple of the expanded uncertainty. It may be more than 1.
 pub type Fraction = Decimal(9) where it >= 0
 
+// A probability, so 2% is 0.02. A part that reads right at a spec limit is already out of spec half
+// of the time, so a target of 0.5 or more would ask for limits that aren't tightened.
+pub type Risk = Decimal(18) where 0 < it < 0.5
+
 // A decision rule, which says how wide each band is.
-pub type Rule = fraction(Fraction)
+// - `fraction`: that multiple of the expanded uncertainty.
+// - `false_accept_risk`: just wide enough that a part which reads at an accept limit has at most
+//   that chance of being out of spec.
+pub type Rule = fraction(Fraction) | false_accept_risk(Risk)
 
 pub type Refusal = no_spec_limit | spec_out_of_order | window_closed | out_of_range
 
@@ -64,11 +76,22 @@ pub fn tighten(tolerance: Tolerance, gauge: Gauge, rule: Rule) -> Limits fails R
   }
 
   check_tolerance(tolerance)
-  band = match rule {
+  band: i128 = match rule {
     :fraction(fraction) => ceil_div(i128(gauge.uncertainty.units) * fraction.units, fraction_scale)
+    :false_accept_risk(target) => band_for_risk(tolerance, gauge, target)
   }
 
   Limits.inset(tolerance, band)
+}
+
+fn band_for_risk(tolerance: Tolerance, gauge: Gauge, target: Risk) -> Int fails Refusal {
+  standard_deviation = F64(gauge.uncertainty.units) / F64(gauge.coverage_factor)
+  if tolerance.lower is some(lower) and tolerance.upper is some(upper) {
+    width = u64((i128(upper.units) - lower.units).abs())
+    risk.smallest_band(F64(target), standard_deviation, width) else fail :window_closed
+  } else {
+    risk.smallest_band(F64(target), standard_deviation, none) else fail :out_of_range
+  }
 }
 
 const fraction_scale = 1_000_000_000  // A Fraction of 1 has this many units.

@@ -50,3 +50,50 @@ test "the largest numbers are handled, or refused for the right reason" {
   expect tighten(widest, worst, :fraction(9_000_000_000)) fails :window_closed
   expect tighten(Tolerance { lower: 1, unit: :m }, worst, :fraction(1)) fails :out_of_range
 }
+
+// The bands in these tests were worked out to 60 digits with mpmath, and rounded up.
+test "a target risk gives the band that the normal distribution calls for" {
+  (target, band): (Risk, Measure) = each(
+    (0.499, 0.000010027),
+    (0.02, 0.008214996),
+    (0.000001, 0.019013698),
+    (0.000000000000000001, 0.035029162),
+  )
+
+  expect tighten(shaft, micrometer, :false_accept_risk(target)).bands() == (band, band)
+}
+
+test "a larger coverage factor means a smaller band for the same risk" {
+  gauge = Gauge { uncertainty: 0.008, coverage_factor: 3 }
+  expect tighten(shaft, gauge, :false_accept_risk(0.02)).bands() == (0.005476664, 0.005476664)
+}
+
+test "in a narrow tolerance, the risk beyond the far limit counts too" {
+  rule = Rule.false_accept_risk(0.02)
+  one_sided = Tolerance { upper: 10.05, unit: :mm }
+  expect tighten(one_sided, Gauge { uncertainty: 0.04 }, rule).bands() == (none, 0.041074979)
+  expect tighten(shaft, Gauge { uncertainty: 0.04 }, rule).bands() == (0.041859559, 0.041859559)
+
+  // Two one-sided bands would leave a window here, but even its middle is too risky.
+  expect tighten(one_sided, Gauge { uncertainty: 0.043 }, rule).bands() == (none, 0.044155602)
+  expect tighten(shaft, Gauge { uncertainty: 0.043 }, rule) fails :window_closed
+}
+
+test "a perfect gauge needs no band for any risk" {
+  expect tighten(shaft, Gauge { uncertainty: 0 }, :false_accept_risk(0.000001)).bands() == (0, 0)
+}
+
+test "a risk's band that's too large for a Measure is refused" {
+  gauge = Gauge { uncertainty: 9_000_000_000, coverage_factor: 0.000000001 }
+  rule = Rule.false_accept_risk(0.02)
+  expect tighten(Tolerance { lower: 0, unit: :m }, gauge, rule) fails :out_of_range
+  expect tighten(shaft, gauge, rule) fails :window_closed
+}
+
+test "a stricter risk never gives a smaller band" (uncertainty: u32, a: Risk, b: Risk) {
+  gauge = Gauge { uncertainty: Measure.units(uncertainty) }
+  tolerance = Tolerance { lower: 0, upper: 100, unit: :mm }
+  strict = tighten(tolerance, gauge, :false_accept_risk(min(a, b)))
+  lenient = tighten(tolerance, gauge, :false_accept_risk(max(a, b)))
+  expect strict.lower is some(narrow) and lenient.lower is some(wide) and narrow.band >= wide.band
+}

@@ -1,0 +1,43 @@
+// Finds the band that meets a target false-accept risk. A part's true value is taken to be normally
+// distributed around its reading, as in JCGM 106. All distances here are in one unit.
+
+// Floating-point error in a risk is below one part in 10^13. Aiming this far under the target keeps
+// that error from ever making a band too narrow.
+const safety_factor = 1.0 - 1e-12
+
+// Returns the smallest band for which a part that reads at the accept limit is out of spec with a
+// chance of at most `target`. `width` is the distance between the spec limits, if there are two.
+// Returns none if no band is enough, up to half of `width` or else the largest Int.
+pub fn smallest_band(target: F64, standard_deviation: F64, width: u64?) -> Int? {
+  claim if result is some(band) { band >= 0 }
+
+  if standard_deviation == 0.0 { return 0 }
+
+  // The risk falls all the way from a spec limit to the middle, so a binary search finds the band.
+  var low = 0, high = if width is some(distance) { Int(distance / 2) } else { Int.max_value() }
+  if risk_at(high, standard_deviation, width) > target * safety_factor { return none }
+  while low < high {
+    invariant 0 <= low <= high
+    decreases high - low
+
+    middle = low + (high - low) / 2
+    if risk_at(middle, standard_deviation, width) > target * safety_factor {
+      low = middle + 1
+    } else {
+      high = middle
+    }
+  }
+
+  high
+}
+
+// The chance that a part is out of spec if it reads `band` inside a spec limit. In a narrow
+// tolerance it could be beyond the far limit too, so both count.
+fn risk_at(band: Int, standard_deviation: F64, width: u64?) -> F64 {
+  beyond_near_limit = normal_tail(F64(band) / standard_deviation)
+  distance = width else return beyond_near_limit
+  beyond_near_limit + normal_tail(F64(i128(distance) - band) / standard_deviation)
+}
+
+// The chance that a standard normal value is above z.
+fn normal_tail(z: F64) -> F64 { (z / 2.0.sqrt()).erfc() / 2.0 }
