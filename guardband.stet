@@ -1,5 +1,6 @@
 // Turns spec limits into the accept limits that operators use at the gauge, by moving each one
-// inward by a guardband that allows for measurement uncertainty.
+// inward by a guardband that allows for measurement uncertainty. Only one call,
+// `widen_for_characterization`, moves them outward, and a program can forbid it.
 
 pub module
 
@@ -67,7 +68,9 @@ pub fn tighten(tolerance: Tolerance, gauge: Gauge, rule: Rule) -> Limits fails R
     result.upper is some(limit) and limit.value <= spec_limit
   }
 
-  claim if succeeds { result.is_for(tolerance) }
+  claim if succeeds {
+    result.is_for(tolerance) and not result.is_characterization()
+  }
 
   // A fraction's band is exact, and is refused only if it leaves no window or doesn't fit.
   claim if rule is :fraction(fraction) {
@@ -81,7 +84,28 @@ pub fn tighten(tolerance: Tolerance, gauge: Gauge, rule: Rule) -> Limits fails R
     :false_accept_risk(target) => band_for_risk(tolerance, gauge, target)
   }
 
-  Limits.inset(tolerance, band)
+  Limits.inset(tolerance, band, is_characterization: false)
+}
+
+// Returns limits that are OUTSIDE the tolerance, by at most `fraction` of the uncertainty, for
+// studying a gauge. Each one is flagged, even if it didn't move. To forbid this call, a program
+// names it in a `nobody may use` line in its package.stet.
+pub restricted fn widen_for_characterization(
+  tolerance: Tolerance,
+  gauge: Gauge,
+  fraction: Fraction,
+) -> Limits fails Refusal uses nothing {
+  weakens "Parts that are outside their spec limits will be accepted."
+
+  spec distance = (gauge.uncertainty.units * fraction.units).floor_div(1_000_000_000)
+
+  claim succeeds == has_room(tolerance, -distance)
+  claim if succeeds { result.is_for(tolerance) and result.has_bands_of(-distance) }
+  claim if succeeds { result.is_characterization() }
+
+  check_tolerance(tolerance)
+  outward = (i128(gauge.uncertainty.units) * fraction.units).floor_div(fraction_scale)
+  Limits.inset(tolerance, -outward, is_characterization: true)
 }
 
 fn band_for_risk(tolerance: Tolerance, gauge: Gauge, target: Risk) -> Int fails Refusal {

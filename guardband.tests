@@ -97,3 +97,22 @@ test "a stricter risk never gives a smaller band" (uncertainty: u32, a: Risk, b:
   lenient = tighten(tolerance, gauge, :false_accept_risk(max(a, b)))
   expect strict.lower is some(narrow) and lenient.lower is some(wide) and narrow.band >= wide.band
 }
+
+test "the marked call moves each limit outward, and flags it" {
+  limits = widen_for_characterization(shaft, micrometer, 0.5)
+  expect limits.values() == (9.946, 10.054)
+  expect limits.bands() == (-0.004, -0.004)
+  expect limits.lower?.is_characterization == true and limits.upper?.is_characterization == true
+  expect not tighten(shaft, micrometer, :fraction(0.5)).is_characterization()
+}
+
+test "widening is rounded down, and a limit that doesn't move is still flagged" {
+  flatness = Tolerance { upper: 0.05, unit: :mm }
+  limits = widen_for_characterization(flatness, Gauge { uncertainty: 0.000000001 }, 0.99)
+  expect limits.values() == (none, 0.05) and limits.is_characterization()
+}
+
+test "widening doesn't rescue a tolerance that's out of order" {
+  backward = Tolerance { lower: 10.001, upper: 10, unit: :mm }
+  expect widen_for_characterization(backward, micrometer, 1) fails :spec_out_of_order
+}

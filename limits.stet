@@ -5,8 +5,10 @@ part of guardband
 pub type Limit {
   pub readonly value: Measure,
   pub readonly spec_limit: Measure,
-  // How far the value is inside the spec limit.
+  // How far the value is inside the spec limit. It's negative if the value is outside.
   pub readonly band: Measure,
+  // Whether this limit came from `widen_for_characterization`.
+  pub readonly is_characterization: Bool,
 }
 
 // A side has a limit if the tolerance had one there.
@@ -15,8 +17,18 @@ pub type Limits { pub readonly lower: Limit?, pub readonly upper: Limit?, pub re
   claim if @lower is some(lower) and @upper is some(upper) { lower.value < upper.value }
   claim if @lower is some(limit) { limit.band == limit.value - limit.spec_limit }
   claim if @upper is some(limit) { limit.band == limit.spec_limit - limit.value }
-  claim if @lower is some(limit) { limit.value >= limit.spec_limit }
-  claim if @upper is some(limit) { limit.value <= limit.spec_limit }
+  claim if @lower is some(limit) { limit.value >= limit.spec_limit or limit.is_characterization }
+  claim if @upper is some(limit) { limit.value <= limit.spec_limit or limit.is_characterization }
+  claim if @lower is some(lower) and @upper is some(upper) {
+    lower.is_characterization == upper.is_characterization
+  }
+
+pub fn Limits.is_characterization(self) -> Bool {
+  claim if @lower is some(limit) { result == limit.is_characterization }
+  claim if @upper is some(limit) { result == limit.is_characterization }
+
+  @lower?.is_characterization == true or @upper?.is_characterization == true
+}
 
 // A count of a Measure's smallest steps, with room for an answer that's too large to be a Measure.
 type WideUnits = i128 where -(1 << 100) <= it <= 1 << 100
@@ -30,32 +42,40 @@ fn Draft.moved(spec_limit: Measure, distance: i128) -> Draft {
   Draft { value: distance + spec_limit.units, spec_limit: spec_limit.units }
 }
 
-// Moves each spec limit inward by `band` units.
-fn Limits.inset(tolerance: Tolerance, band: i128) -> Limits fails Refusal {
-  require 0 <= band <= 1 << 99
+// Moves each spec limit inward by `band` units, or outward if that's negative.
+fn Limits.inset(tolerance: Tolerance, band: i128, is_characterization: Bool) -> Limits
+    fails Refusal {
+  require -(1 << 99) <= band <= 1 << 99
   proved require tolerance.lower is not none or tolerance.upper is not none
+  proved require band >= 0 or is_characterization
 
   lower = tolerance.lower.map(spec_limit => Draft.moved(spec_limit, band))
   upper = tolerance.upper.map(spec_limit => Draft.moved(spec_limit, -band))
-  Limits.from_drafts(lower, upper, tolerance.unit)
+  Limits.from_drafts(lower, upper, tolerance.unit, is_characterization)
 }
 
 // All Limits are made here.
-fn Limits.from_drafts(lower: Draft?, upper: Draft?, unit: Unit) -> Limits fails Refusal {
+fn Limits.from_drafts(lower: Draft?, upper: Draft?, unit: Unit, is_characterization: Bool) -> Limits
+    fails Refusal {
   proved require lower is not none or upper is not none
-  proved require if lower is some(draft) { draft.value >= draft.spec_limit }
-  proved require if upper is some(draft) { draft.value <= draft.spec_limit }
+  proved require if lower is some(draft) { draft.value >= draft.spec_limit or is_characterization }
+  proved require if upper is some(draft) { draft.value <= draft.spec_limit or is_characterization }
 
   if lower is some(low) and upper is some(high) and low.value >= high.value { fail :window_closed }
   Limits {
-    lower: lower.map(draft => draft.finish(band: draft.value - draft.spec_limit)),
-    upper: upper.map(draft => draft.finish(band: draft.spec_limit - draft.value)),
+    lower: lower.map(draft => draft.finish(draft.value - draft.spec_limit, is_characterization)),
+    upper: upper.map(draft => draft.finish(draft.spec_limit - draft.value, is_characterization)),
     unit,
   }
 }
 
-fn Draft.finish(self, band: i128) -> Limit fails Refusal {
-  Limit { value: to_measure(@value), spec_limit: to_measure(@spec_limit), band: to_measure(band) }
+fn Draft.finish(self, band: i128, is_characterization: Bool) -> Limit fails Refusal {
+  Limit {
+    value: to_measure(@value),
+    spec_limit: to_measure(@spec_limit),
+    band: to_measure(band),
+    is_characterization,
+  }
 }
 
 fn to_measure(units: i128) -> Measure fails Refusal {

@@ -1,0 +1,79 @@
+#!/bin/sh
+# Adds the package to a new program, and checks that the program can forbid the marked call and has
+# no other way to widen a limit or to clear its flag.
+set -e
+
+package=$PWD
+app=$(mktemp -d)
+trap 'rm -rf "$app"' EXIT
+cd "$app"
+mkdir src
+cp "$package/package.stet" .
+stet add "$package" quality/guardband
+cp package.stet without-limits
+
+# Writes a program that sets `limits` by the lines in $1. $2 may be another import.
+write_program() {
+  cat > src/main.stet <<END
+${2:-}
+import quality/guardband { Gauge, Tolerance }
+
+fn main() {
+  tolerance = Tolerance { upper: 1, unit: :mm }
+  gauge = Gauge { uncertainty: 0.1 }
+  $1
+  Console.print("{limits.upper?.value else 0} {limits.is_characterization()}")
+}
+END
+}
+
+forbid() {
+  { cat without-limits; printf 'limits src/main.stet\n  nobody may use %s\n' "$1"; } > package.stet
+}
+
+expect_output() {
+  stet build
+  test "$(tmp/main)" = "$1"
+}
+
+expect_build_error() {
+  if stet build > build.log 2>&1; then
+    echo "This shouldn't have built:"
+    cat src/main.stet
+    exit 1
+  fi
+
+  grep -F "$1" build.log || { cat build.log; exit 1; }
+}
+
+widen='guardband.widen_for_characterization(tolerance, gauge, 1)'
+tighten='guardband.tighten(tolerance, gauge, :fraction(1))'
+
+# A program that doesn't forbid the call can make it, but can't clear the flag.
+write_program "limits = $widen"
+expect_output '1.100000000 true'
+write_program "var limits = $widen
+  if edit limits.upper is some(limit) { limit.is_characterization = false }"
+expect_build_error 'error: private-field'
+
+# Either line forbids the call, and leaves the rest of the package usable.
+for name in 'other opt-outs' quality/guardband.widen_for_characterization; do
+  forbid "$name"
+  write_program "limits = $widen"
+  expect_build_error 'error: over-limits'
+  write_program "limits = $tighten"
+  expect_output '0.900000000 false'
+done
+
+# There's no way around the ban.
+write_program 'limits = guardband.tighten(tolerance, gauge, :fraction(-1))'
+expect_build_error 'error: literal-range'
+write_program 'limits = guardband.Limits.inset(tolerance, -1, true)'
+expect_build_error 'error: not-public'
+write_program "limits = guardband.Limits { ..$tighten, unit: :inch }"
+expect_build_error 'error: private-field'
+write_program "limits = $tighten
+  _ = guardband.Limit { value: 2, spec_limit: 1, band: -1, is_characterization: false }"
+expect_build_error 'error: private-field'
+write_program 'limits = json.decode<guardband.Limits>("")' 'import json'
+expect_build_error 'error: unmet-trait'
