@@ -116,3 +116,15 @@ test "widening doesn't rescue a tolerance that's out of order" {
   backward = Tolerance { lower: 10.001, upper: 10, unit: :mm }
   expect widen_for_characterization(backward, micrometer, 1) fails :spec_out_of_order
 }
+
+test "a reading at an accept limit passes, and one in the band doesn't" {
+  limits = tighten(shaft, micrometer, :fraction(1))
+  expect limits.judge(each(9.958, 10, 10.042)) == :accept
+  expect limits.judge(each(9.9, 9.957999999, 10.042000001, 10.05)) == :reject
+}
+
+test "characterization limits flag every reading that they pass" {
+  limits = widen_for_characterization(shaft, micrometer, 1)
+  expect limits.judge(each(9.942, 10, 10.058)) == :accept_for_characterization
+  expect limits.judge(each(9.941999999, 10.058000001)) == :reject
+}

@@ -30,6 +30,28 @@ pub fn Limits.is_characterization(self) -> Bool {
   @lower?.is_characterization == true or @upper?.is_characterization == true
 }
 
+// Characterization limits never give a plain `accept`, so code that ships on `accept` ships nothing
+// that was judged by them.
+pub type Verdict = accept | accept_for_characterization | reject
+
+// Judges a reading that's in these limits' unit. One that's exactly at a limit passes.
+pub fn Limits.judge(self, reading: Measure) -> Verdict uses nothing {
+  claim (result is :reject)
+    == ((@lower is some(low) and reading < low.value)
+      or (@upper is some(high) and reading > high.value))
+  claim if result is not :reject {
+    (result is :accept_for_characterization) == @is_characterization()
+  }
+
+  // A reading that's out of spec is never plainly accepted.
+  claim if result is :accept and @lower is some(limit) { reading >= limit.spec_limit }
+  claim if result is :accept and @upper is some(limit) { reading <= limit.spec_limit }
+
+  if @lower is some(limit) and reading < limit.value { return :reject }
+  if @upper is some(limit) and reading > limit.value { return :reject }
+  if @is_characterization() { :accept_for_characterization } else { :accept }
+}
+
 // A count of a Measure's smallest steps, with room for an answer that's too large to be a Measure.
 type WideUnits = i128 where -(1 << 100) <= it <= 1 << 100
 
