@@ -4,7 +4,7 @@
 
 pub module
 
-part limits
+part limits, conversions
 
 import ./risk
 

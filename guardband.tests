@@ -128,3 +128,33 @@ test "characterization limits flag every reading that they pass" {
   expect limits.judge(each(9.942, 10, 10.058)) == :accept_for_characterization
   expect limits.judge(each(9.941999999, 10.058000001)) == :reject
 }
+
+test "rounding to a resolution moves each limit inward, and adds to its band" {
+  limits = tighten(shaft, micrometer, :false_accept_risk(0.02)).rounded_to(0.001)
+  expect limits.values() == (9.959, 10.041) and limits.bands() == (0.009, 0.009)
+  expect limits.rounded_to(0.001) == limits
+}
+
+test "negative limits are rounded inward too" {
+  freezer = Tolerance { lower: -25, upper: -15, unit: :other("°C") }
+  limits = tighten(freezer, Gauge { uncertainty: 0.6 }, :fraction(1))
+  expect limits.rounded_to(0.5).values() == (-24, -16)
+}
+
+test "rounding that closes the window, or goes out of range, is refused" {
+  expect tighten(shaft, micrometer, :fraction(1)).rounded_to(each(0.1, 3)) fails :window_closed
+
+  huge = tighten(Tolerance { lower: 9_000_000_000, unit: :m }, micrometer, :fraction(1))
+  expect huge.rounded_to(1_000_000_000) fails :out_of_range
+}
+
+test "a widened limit keeps its flag, even if rounding takes it back to the spec limit" {
+  limits = widen_for_characterization(shaft, micrometer, 1).rounded_to(0.01)
+  expect limits.values() == (9.95, 10.05) and limits.is_characterization()
+}
+
+test "rounding changes no verdict on a reading that the gauge can show" (thousandths: u8) {
+  exact = tighten(shaft, micrometer, :false_accept_risk(0.02))
+  reading = Measure.units(9_900_000_000 + Int(thousandths) * 1_000_000)
+  expect exact.rounded_to(0.001).judge(reading) == exact.judge(reading)
+}
