@@ -38,6 +38,54 @@ pub fn Limits.rounded_to(self, resolution: Resolution) -> Limits fails Refusal u
   Limits.from_drafts(lower, upper, @unit, @is_characterization())
 }
 
+// Gives the same limits in another unit of length. Where nine places can't hold a number exactly,
+// it's rounded inward, and that goes for the spec limits too.
+pub fn Limits.in_unit(self, unit: Unit) -> Limits fails Refusal uses nothing {
+  // Each limit is the nearest one that isn't outside where it was.
+  claim if succeeds and nanometers(@unit) is some(before) and nanometers(unit) is some(after) {
+    (if @lower is some(exact) {
+      result.lower is some(limit)
+        and limit.value.units == (exact.value.units * before).ceil_div(after)
+        and limit.spec_limit.units == (exact.spec_limit.units * before).ceil_div(after)
+    })
+      and (if @upper is some(exact) {
+        result.upper is some(limit)
+          and limit.value.units == (exact.value.units * before).floor_div(after)
+          and limit.spec_limit.units == (exact.spec_limit.units * before).floor_div(after)
+      })
+  }
+
+  claim if unit == @unit { succeeds and result == self }
+  claim if unit != @unit and (unit is :other(_) or @unit is :other(_)) { fails }
+  claim if succeeds { result.is_like(self) and result.unit == unit }
+
+  if unit == @unit { return self }
+  before = nanometers(@unit) else fail :not_a_length
+  after = nanometers(unit) else fail :not_a_length
+  lower = @lower.map(limit => Draft {
+    value: ceil_div(i128(limit.value.units) * before, after),
+    spec_limit: ceil_div(i128(limit.spec_limit.units) * before, after),
+  })
+
+  upper = @upper.map(limit => Draft {
+    value: (i128(limit.value.units) * before).floor_div(after),
+    spec_limit: (i128(limit.spec_limit.units) * before).floor_div(after),
+  })
+
+  Limits.from_drafts(lower, upper, unit, @is_characterization())
+}
+
+type Nanometers = Int where 1 <= it <= 1_000_000_000
+
+table nanometers(unit: Unit) -> Nanometers? {
+  :m        => 1_000_000_000
+  :mm       => 1_000_000
+  :um       => 1_000
+  :inch     => 25_400_000
+  :thou     => 25_400
+  :other(_) => none
+}
+
 // Whether both have limits on the same sides, with the same flag.
 spec fn Limits.is_like(self, other: Limits) -> Bool {
   @lower?.is_characterization == other.lower?.is_characterization

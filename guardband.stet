@@ -43,7 +43,7 @@ pub type Risk = Decimal(18) where 0 < it < 0.5
 //   that chance of being out of spec.
 pub type Rule = fraction(Fraction) | false_accept_risk(Risk)
 
-pub type Refusal = no_spec_limit | spec_out_of_order | window_closed | out_of_range
+pub type Refusal = no_spec_limit | spec_out_of_order | window_closed | out_of_range | not_a_length
 
 Refusal is Shown {
   fn text(self) -> Text {
@@ -52,6 +52,7 @@ Refusal is Shown {
       :spec_out_of_order => "the lower spec limit isn't below the upper one"
       :window_closed => "no window is left between the accept limits"
       :out_of_range => "a limit or a band is too large, so use a larger unit"
+      :not_a_length => "only units of length can be converted"
     }
   }
 }

@@ -158,3 +158,38 @@ test "rounding changes no verdict on a reading that the gauge can show" (thousan
   reading = Measure.units(9_900_000_000 + Int(thousandths) * 1_000_000)
   expect exact.rounded_to(0.001).judge(reading) == exact.judge(reading)
 }
+
+test "each unit of length has its standard size" {
+  inch = tighten(Tolerance { upper: 1, unit: :inch }, micrometer, :fraction(0))
+  (unit, size): (Unit, Measure) = each((:m, 0.0254), (:mm, 25.4), (:um, 25_400), (:thou, 1000))
+  expect inch.in_unit(unit).values() == (none, size)
+  expect inch.in_unit(unit).in_unit(:inch) == inch
+}
+
+test "a conversion that isn't exact rounds inward" {
+  // 9.958 mm is 0.3920472440… in, and 10.042 mm is 0.3953543307… in.
+  limits = tighten(shaft, micrometer, :fraction(1)).in_unit(:inch)
+  expect limits.values() == (0.392047245, 0.39535433) and limits.unit == :inch
+  expect limits.in_unit(:mm).values() == (9.958000023, 10.041999982)
+}
+
+test "a widened limit keeps its flag in another unit" {
+  limits = widen_for_characterization(shaft, micrometer, 1).in_unit(:um)
+  expect limits.values() == (9942, 10_058) and limits.bands() == (-8, -8)
+  expect limits.is_characterization()
+}
+
+test "only lengths are converted" {
+  torque = tighten(Tolerance { lower: 20, unit: :other("N·m") }, micrometer, :fraction(1))
+  expect torque.in_unit(each(:mm, :other("lbf·ft"))) fails :not_a_length
+  expect torque.in_unit(:other("N·m")) == torque
+  expect tighten(shaft, micrometer, :fraction(1)).in_unit(:other("N·m")) fails :not_a_length
+}
+
+test "a conversion that closes the window, or goes out of range, is refused" {
+  tiny = tighten(Tolerance { lower: 0.0001, upper: 0.0002, unit: :um }, micrometer, :fraction(0))
+  expect tiny.in_unit(:m) fails :window_closed
+
+  long = tighten(Tolerance { upper: 10_000, unit: :m }, micrometer, :fraction(0))
+  expect long.in_unit(:um) fails :out_of_range
+}
