@@ -4,7 +4,7 @@
 
 pub module
 
-part limits, conversions
+part limits, conversions, reports
 
 import ./risk
 

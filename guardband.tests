@@ -193,3 +193,29 @@ test "a conversion that closes the window, or goes out of range, is refused" {
   long = tighten(Tolerance { upper: 10_000, unit: :m }, micrometer, :fraction(0))
   expect long.in_unit(:um) fails :out_of_range
 }
+
+test "the text report has a line for each limit" {
+  expect "{tighten(shaft, micrometer, :fraction(1))}" == """
+    lower limit 9.958 mm (spec 9.95, band 0.008)
+    upper limit 10.042 mm (spec 10.05, band 0.008)
+    """
+
+  torque =
+    tighten(Tolerance { lower: 20, unit: :other("N·m") }, Gauge { uncertainty: 10 }, :fraction(1))
+  expect "{torque}" == "lower limit 30 N·m (spec 20, band 10)"
+  expect torque.lower is some(limit) and "{limit}" == "30"
+}
+
+test "each widened limit is marked in text, even when it's printed alone" {
+  limits = widen_for_characterization(shaft, micrometer, 1)
+  expect "{limits}" == """
+    lower limit 9.942 mm (spec 9.95, band -0.008) [CHARACTERIZATION ONLY]
+    upper limit 10.058 mm (spec 10.05, band -0.008) [CHARACTERIZATION ONLY]
+    """
+
+  expect limits.upper is some(limit) and "{limit}" == "10.058 [CHARACTERIZATION ONLY]"
+}
+
+test "a unit's name can't push the mark onto another line, or hide it" {
+  expect UnitName.of(each("mm\n", "mm\r", "mm\u{1b}[8m", "mm\u{202e}", "mm\u{2028}")) is none
+}
