@@ -6,6 +6,8 @@ pub module
 
 part limits, conversions, reports
 
+import csv
+import json { Json }
 import ./risk
 
 must not panic

@@ -1,5 +1,6 @@
 // Writes limits out. Each limit carries its own flag, so a line that's copied from a report can't
-// leave the flag behind.
+// leave the flag behind. There's no reader, since that would give a program widened limits without
+// the marked call.
 
 part of guardband
 
@@ -36,7 +37,55 @@ pub Limits is Shown {
   }
 }
 
+// A JSON array with an object for each limit.
+pub fn Limits.to_json(self) -> Text uses nothing {
+  claim json.try_decode<List<Row>>(result) is some(rows) and @is_reported_by(rows)
+
+  json.encode(@rows())
+}
+
+// CSV for a spreadsheet, with a header and then a row for each limit.
+pub fn Limits.to_csv(self) -> Text uses nothing {
+  var writer = csv.Writer.for_people(',')
+  writer.write_row(["side", "value", "spec_limit", "band", "unit", "mode"])
+  for row in @rows() {
+    writer.write_row([
+      row.side.name,
+      shortest(row.value),
+      shortest(row.spec_limit),
+      shortest(row.band),
+      row.unit,
+      row.mode.name,
+    ])
+  }
+
+  writer.take_text()
+}
+
 type Side = lower | upper
+
+// The flag is a word and not a Bool, so that a row makes sense without its header.
+type Mode = production | characterization
+
+data Row is Json {
+  side: Side,
+  value: Measure,
+  spec_limit: Measure,
+  band: Measure,
+  unit: Text,
+  mode: Mode,
+}
+
+fn Limits.rows(self) -> List<Row> {
+  @sides().map(((side, limit)) => Row {
+    side,
+    value: limit.value,
+    spec_limit: limit.spec_limit,
+    band: limit.band,
+    unit: "{@unit}",
+    mode: if limit.is_characterization { :characterization } else { :production },
+  })
+}
 
 fn Limits.sides(self) -> List<(Side, Limit)> {
   var sides = List<(Side, Limit)>()
@@ -57,3 +106,18 @@ fn Limit.marked(self, text: Str) -> Text {
 }
 
 fn shortest(measure: Measure) -> Text { measure.text().without_trailing_zeros() }
+
+// Whether there's just one row for each limit, with its numbers and its flag.
+spec fn Limits.is_reported_by(self, rows: [Row]) -> Bool {
+  rows.size == (if @lower is none or @upper is none { 1 } else { 2 })
+    and (if @lower is some(limit) { rows[0].shows(:lower, limit) })
+    and (if @upper is some(limit) { rows[rows.size - 1].shows(:upper, limit) })
+}
+
+spec fn Row.shows(self, side: Side, limit: Limit) -> Bool {
+  @side == side
+    and @value == limit.value
+    and @spec_limit == limit.spec_limit
+    and @band == limit.band
+    and (@mode is :characterization) == limit.is_characterization
+}
