@@ -12,3 +12,12 @@
 3. I get at least the band that my decision rule asks for. Rounding never takes any of it away.
 4. Every widened limit carries the characterization flag, through every conversion and into every report.
 5. If my program forbids the marked call, it can't get a widened limit out of this package.
+
+## Other rules that a user would notice
+- A tolerance whose two limits are equal is refused as out of order, even by the marked call.
+- An uncertainty of zero, or a fraction of zero, gives the spec limits themselves.
+- A limit from the marked call stays flagged even if it didn't move, or rounding took it back inside the spec.
+- Converting units rounds the spec limits inward too, so the band that's shown can be 0.000000001 less than the limit's distance from the drawing's. Converting there and back can tighten a limit slightly.
+- Reports can't be read back into limits, since that would be a way around a ban on the marked call.
+- A unit's name can't hold control characters, since they could hide the mark.
+- The CSV is for spreadsheets. Its rows end in CR LF, and a unit's name that could run as a formula gets a `'` in front.
