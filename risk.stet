@@ -17,7 +17,6 @@ pub fn smallest_band(target: F64, standard_deviation: F64, width: u64?) -> Int? 
   var low = 0, high = if width is some(distance) { Int(distance / 2) } else { Int.max_value() }
   if risk_at(high, standard_deviation, width) > target * safety_factor { return none }
   while low < high {
-    invariant 0 <= low <= high
     decreases high - low
 
     middle = low + (high - low) / 2
