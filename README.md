@@ -62,7 +62,7 @@ limits src/main.stet
 - Rounding and converting give the nearest limit that isn't outside the old one, and keep the flag.
 - A flagged limit's text ends with the mark. JSON has each limit's numbers and flag.
 - `judge` rejects just the readings outside the limits, and never gives a plain `:accept` to a reading that's out of spec or is judged by flagged limits.
-- No call panics.
+- No call panics. Passing a number outside its type's range, such as a negative uncertainty, is caught in your code: when it builds if it's a literal, and otherwise by a panic.
 
 ## What's only tested
 - The size of a band for a target risk, and when that rule is refused. It's found in floating point, aiming one part in 10^12 under the target, and is compared with 60-digit values and with a numerical integral.
