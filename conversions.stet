@@ -24,6 +24,22 @@ pub fn Limits.rounded_to(self, resolution: Resolution) -> Limits fails Refusal u
 
   claim if succeeds { result.is_like(self) and result.unit == @unit }
 
+  // It's refused only if the rounded limits leave no window, or a number doesn't fit.
+  spec refusal = refusal_for(
+    @lower.map(limit => Place {
+      value: limit.value.units.ceil_div(resolution.units) * resolution.units,
+      spec_limit: limit.spec_limit.units,
+    }),
+    @upper.map(limit => Place {
+      value: limit.value.units.floor_div(resolution.units) * resolution.units,
+      spec_limit: limit.spec_limit.units,
+    }),
+  )
+
+  claim succeeds == (refusal is none)
+  claim (fails :window_closed) == (refusal is some(:window_closed))
+  claim (fails :out_of_range) == (refusal is some(:out_of_range))
+
   step = resolution.units
   lower = @lower.map(limit => Draft {
     value: i128(limit.value.units) + (-i128(limit.value.units)).floor_mod(step),
@@ -56,8 +72,26 @@ pub fn Limits.in_unit(self, unit: Unit) -> Limits fails Refusal uses nothing {
   }
 
   claim if unit == @unit { succeeds and result == self }
-  claim if unit != @unit and (unit is :other(_) or @unit is :other(_)) { fails }
   claim if succeeds { result.is_like(self) and result.unit == unit }
+
+  // Between lengths, it's refused only if that leaves no window, or a number doesn't fit.
+  claim (fails :not_a_length) == (unit != @unit and (unit is :other(_) or @unit is :other(_)))
+  claim if nanometers(@unit) is some(before) and nanometers(unit) is some(after) {
+    spec refusal = refusal_for(
+      @lower.map(limit => Place {
+        value: (limit.value.units * before).ceil_div(after),
+        spec_limit: (limit.spec_limit.units * before).ceil_div(after),
+      }),
+      @upper.map(limit => Place {
+        value: (limit.value.units * before).floor_div(after),
+        spec_limit: (limit.spec_limit.units * before).floor_div(after),
+      }),
+    )
+
+    succeeds == (refusal is none)
+      and (fails :window_closed) == (refusal is some(:window_closed))
+      and (fails :out_of_range) == (refusal is some(:out_of_range))
+  }
 
   if unit == @unit { return self }
   before = nanometers(@unit) else fail :not_a_length
@@ -90,4 +124,25 @@ table nanometers(unit: Unit) -> Nanometers? {
 spec fn Limits.is_like(self, other: Limits) -> Bool {
   @lower?.is_characterization == other.lower?.is_characterization
     and @upper?.is_characterization == other.upper?.is_characterization
+}
+
+// Where a limit and its spec limit would be, in a Measure's units, if numbers could be any size.
+spec data Place { value: Int, spec_limit: Int }
+
+// Why limits can't be at these places, or none if they can.
+spec fn refusal_for(lower: Place?, upper: Place?) -> Refusal? {
+  if lower is some(low) and upper is some(high) and low.value >= high.value {
+    return :window_closed
+  }
+
+  if lower is some(low) and not low.fits_with(low.value - low.spec_limit) { return :out_of_range }
+  if upper is some(high) and not high.fits_with(high.spec_limit - high.value) {
+    return :out_of_range
+  }
+
+  none
+}
+
+spec fn Place.fits_with(self, band: Int) -> Bool {
+  fits(@value) and fits(@spec_limit) and fits(band)
 }

@@ -148,6 +148,14 @@ test "rounding that closes the window, or goes out of range, is refused" {
   expect huge.rounded_to(1_000_000_000) fails :out_of_range
 }
 
+test "a coarse gauge gets limits if it can show two readings in the window" {
+  limits = tighten(Tolerance { lower: 10, upper: 20, unit: :um }, micrometer, :fraction(1))
+  (resolution, lower, upper): (Resolution, Measure, Measure) =
+    each((1, 11, 19), (2, 12, 18), (2.5, 12.5, 17.5), (6, 12, 18))
+  expect limits.rounded_to(resolution).values() == (lower, upper)
+  expect limits.rounded_to(5) fails :window_closed
+}
+
 test "a widened limit keeps its flag, even if rounding takes it back to the spec limit" {
   limits = widen_for_characterization(shaft, micrometer, 1).rounded_to(0.01)
   expect limits.values() == (9.95, 10.05) and limits.is_characterization()
