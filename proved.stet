@@ -1,0 +1,55 @@
+// Rules about several calls, worded as the harm that must never reach the people at the gauge. They
+// see only what an importer sees, and share no spec function with the calls' own claims.
+
+import ./guardband { Gauge, Limits, Measure, Resolution, Rule, Tolerance, Unit }
+
+// Whatever the rule and the gauge, an operator never passes a reading that's off the drawing.
+pub proof fn only_readings_in_spec_pass(
+  tolerance: Tolerance,
+  gauge: Gauge,
+  rule: Rule,
+  reading: Measure,
+) {
+  claim if guardband.tighten(tolerance, gauge, rule) returns limits
+      and limits.judge(reading) is not :reject {
+    (if tolerance.lower is some(lower) { reading >= lower })
+      and (if tolerance.upper is some(upper) { reading <= upper })
+  }
+}
+
+// Rounding passes no reading that was rejected, and scraps no good part that the gauge can show.
+pub proof fn rounding_changes_no_verdict(limits: Limits, resolution: Resolution, reading: Measure) {
+  claim if limits.rounded_to(resolution) returns rounded {
+    (if limits.judge(reading) is :reject { rounded.judge(reading) is :reject })
+      and (if reading.units.floor_mod(resolution.units) == 0 {
+        rounded.judge(reading) == limits.judge(reading)
+      })
+  }
+}
+
+// A part gets the same verdict in either unit, if both can show its size exactly.
+pub proof fn converting_changes_no_verdict(
+  limits: Limits,
+  unit: Unit,
+  reading: Measure,
+  converted_reading: Measure,
+) {
+  claim if limits.in_unit(unit) returns converted
+      and size_of(limits.unit) is some(before)
+      and size_of(unit) is some(after)
+      and reading.units * before == converted_reading.units * after {
+    converted.judge(converted_reading) == limits.judge(reading)
+  }
+}
+
+// A unit's size in nanometers. An inch is defined as 25.4 mm, and a thou as a thousandth of that.
+spec fn size_of(unit: Unit) -> Int? {
+  match unit {
+    :um => 1000
+    :mm => 1000 * 1000
+    :m => 1000 * 1000 * 1000
+    :inch => 254 * 1000 * 1000 / 10
+    :thou => 254 * 1000 * 1000 / 10 / 1000
+    :other(_) => none
+  }
+}
