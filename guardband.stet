@@ -81,6 +81,21 @@ pub fn tighten(tolerance: Tolerance, gauge: Gauge, rule: Rule) -> Limits fails R
     succeeds == has_room(tolerance, band) and if succeeds { result.has_bands_of(band) }
   }
 
+  // A target risk's band is safe for this gauge, and one that's a step narrower isn't.
+  claim if succeeds and rule is :false_accept_risk(target) {
+    spec band = (result.lower else result.upper)?.band.units else 0
+    result.has_bands_of(band)
+      and is_safe(tolerance, gauge, band, target)
+      and (band == 0 or not is_safe(tolerance, gauge, band - 1, target))
+  }
+
+  // A target risk is refused only if a band that takes all the room there is still isn't safe.
+  claim if fails and rule is :false_accept_risk(target) and has_room(tolerance, 0) {
+    any band in 0..=widest_band(tolerance) {
+      not has_room(tolerance, band + 1) and not is_safe(tolerance, gauge, band, target)
+    }
+  }
+
   check_tolerance(tolerance)
   band: i128 = match rule {
     :fraction(fraction) => ceil_div(i128(gauge.uncertainty.units) * fraction.units, fraction_scale)
@@ -152,3 +167,18 @@ spec fn has_room(tolerance: Tolerance, band: Int) -> Bool {
 }
 
 spec fn fits(units: Int) -> Bool { Int.min_value() <= units <= Int.max_value() }
+
+// Whether a band of this many units meets the target, when this gauge measures to this tolerance.
+spec fn is_safe(tolerance: Tolerance, gauge: Gauge, band: Int, target: Risk) -> Bool {
+  deviation = F64(gauge.uncertainty.units) / F64(gauge.coverage_factor)
+  risk.meets_target(band, F64(target), deviation, width_of(tolerance))
+}
+
+// The band that reaches the middle of the tolerance, or the largest one if there's no middle.
+spec fn widest_band(tolerance: Tolerance) -> Int {
+  if width_of(tolerance) is some(width) { width / 2 } else { Int.max_value() }
+}
+
+spec fn width_of(tolerance: Tolerance) -> Int? {
+  (try tolerance.upper).units - (try tolerance.lower).units
+}

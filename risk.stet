@@ -9,21 +9,31 @@ const safety_factor = 1.0 - 1e-12
 // chance of at most `target`. `width` is the distance between the spec limits, if there are two.
 // Returns none if no band is enough, up to half of `width` or else the largest Int.
 pub fn smallest_band(target: F64, standard_deviation: F64, width: u64?) -> Int? {
-  claim if result is some(band) { band >= 0 }
+  spec widest = if width is some(distance) { Int(distance / 2) } else { Int.max_value() }
+
+  claim if result is some(band) {
+    0 <= band <= widest
+      and meets_target(band, target, standard_deviation, width)
+      and (band == 0 or not meets_target(band - 1, target, standard_deviation, width))
+  }
+
+  claim (result is not none) == meets_target(widest, target, standard_deviation, width)
 
   if standard_deviation == 0.0 { return 0 }
 
   // The risk falls all the way from a spec limit to the middle, so a binary search finds the band.
   var low = 0, high = if width is some(distance) { Int(distance / 2) } else { Int.max_value() }
-  if risk_at(high, standard_deviation, width) > target * safety_factor { return none }
+  if not (risk_at(high, standard_deviation, width) <= target * safety_factor) { return none }
   while low < high {
     decreases high - low
+    invariant meets_target(high, target, standard_deviation, width)
+    invariant low == 0 or not meets_target(low - 1, target, standard_deviation, width)
 
     middle = low + (high - low) / 2
-    if risk_at(middle, standard_deviation, width) > target * safety_factor {
-      low = middle + 1
-    } else {
+    if risk_at(middle, standard_deviation, width) <= target * safety_factor {
       high = middle
+    } else {
+      low = middle + 1
     }
   }
 
@@ -40,3 +50,17 @@ fn risk_at(band: Int, standard_deviation: F64, width: u64?) -> F64 {
 
 // The chance that a standard normal value is above z.
 fn normal_tail(z: F64) -> F64 { (z / 2.0.sqrt()).erfc() / 2.0 }
+
+// Whether the chance of being beyond either spec limit is at least one part in 10^12 under the
+// target. A chance that's a NaN isn't. This shares nothing with the search, so that a slip in the
+// search's formula or in its safety factor can't change the claims too.
+pub spec fn meets_target(band: Int, target: F64, deviation: F64, width: Int?) -> Bool {
+  if deviation == 0.0 { return true }
+  near = (F64(band) / deviation / 2.0.sqrt()).erfc() / 2.0
+  chance = match width {
+    some(distance) => near + (F64(distance - band) / deviation / 2.0.sqrt()).erfc() / 2.0
+    none => near
+  }
+
+  chance <= target * 0.999_999_999_999
+}
