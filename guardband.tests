@@ -68,6 +68,38 @@ test "a larger coverage factor means a smaller band for the same risk" {
   expect tighten(shaft, gauge, :false_accept_risk(0.02)).bands() == (0.005476664, 0.005476664)
 }
 
+test "the coverage factor counts in a one-sided tolerance too" {
+  (coverage_factor, band): (CoverageFactor, Measure) =
+    each((1, 0.016429992), (1.96, 0.008382649), (3, 0.005476664))
+  gauge = Gauge { uncertainty: 0.008, coverage_factor }
+  rule = Rule.false_accept_risk(0.02)
+  expect tighten(Tolerance { lower: 1, unit: :mm }, gauge, rule).bands() == (band, none)
+  expect tighten(Tolerance { upper: 1, unit: :mm }, gauge, rule).bands() == (none, band)
+}
+
+type ReferenceBand = (Measure?, Uncertainty, CoverageFactor, Risk, Measure, Int)
+
+// These bands are large enough to show an error in the twelfth digit of a risk. `least` is the true
+// band, and `spare` is how many more steps it would take to be two parts in 10^12 under the target.
+test "floating point never makes a band too narrow, or much too wide" {
+  (width, uncertainty, coverage_factor, target, least, spare): ReferenceBand = each(
+    (none, 1_000_000, 2, 0.499999, 1.253314138, 1253),
+    (none, 1_000_000, 1, 0.02, 2_053_748.910631824, 826),
+    (none, 1_000_000, 1.96, 0.000001, 2_425_216.484093316, 207),
+    (none, 1_000_000, 2.576, 0.000000000000000001, 3_399_569.234775744, 87),
+    (none, 1_000_000_000, 3, 0.000000000001, 2_344_827_941.767043977, 92962),
+    (none, 1, 0.000001, 0.3, 524_400.512708041, 1726),
+    (1_700_000, 1_000_000, 1, 0.4, 709_076.058406930, 12103),
+    (2_330_000, 1_000_000, 2, 0.02, 1_136_954.330821170, 2892),
+    (6_000_000, 1_000_000, 3, 0.000000000000000001, 2_919_557.072877083, 77),
+    (9_000_000_000, 1_000_000_000, 1.96, 0.001, 1_576_649_135.799904869, 303053),
+  )
+
+  tolerance = Tolerance { lower: 0, upper: width, unit: :um }
+  limits = tighten(tolerance, Gauge { uncertainty, coverage_factor }, :false_accept_risk(target))
+  expect limits.lower is some(limit) and least <= limit.band <= least + Measure.units(spare)
+}
+
 test "in a narrow tolerance, the risk beyond the far limit counts too" {
   rule = Rule.false_accept_risk(0.02)
   one_sided = Tolerance { upper: 10.05, unit: :mm }
