@@ -96,6 +96,13 @@ pub fn tighten(tolerance: Tolerance, gauge: Gauge, rule: Rule) -> Limits fails R
     }
   }
 
+  // A refusal names its cause. Between two limits, any band that's too wide closes the window.
+  claim (fails :no_spec_limit) == (tolerance.lower is none and tolerance.upper is none)
+  claim (fails :spec_out_of_order) == (width_of(tolerance) is some(width) and width <= 0)
+  claim if fails and has_room(tolerance, 0) {
+    if width_of(tolerance) is none { fails :out_of_range } else { fails :window_closed }
+  }
+
   check_tolerance(tolerance)
   band: i128 = match rule {
     :fraction(fraction) => ceil_div(i128(gauge.uncertainty.units) * fraction.units, fraction_scale)
@@ -120,6 +127,9 @@ pub restricted fn widen_for_characterization(
   claim succeeds == has_room(tolerance, -distance)
   claim if succeeds { result.is_for(tolerance) and result.has_bands_of(-distance) }
   claim if succeeds { result.is_characterization() }
+  claim (fails :no_spec_limit) == (tolerance.lower is none and tolerance.upper is none)
+  claim (fails :spec_out_of_order) == (width_of(tolerance) is some(width) and width <= 0)
+  claim if fails and has_room(tolerance, 0) { fails :out_of_range }
 
   check_tolerance(tolerance)
   outward = (i128(gauge.uncertainty.units) * fraction.units).floor_div(fraction_scale)
