@@ -4,7 +4,7 @@
 
 pub module
 
-part limits, conversions, reports
+part limits, conversions, reports, proofs/formats
 
 import csv
 import json { Json }

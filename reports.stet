@@ -22,7 +22,7 @@ pub Unit is Shown {
 pub Limit is Shown {
   // The limit's value, as in "9.958" or "9.942 [CHARACTERIZATION ONLY]".
   fn text(self) -> Text uses nothing {
-    claim if @is_characterization { result.ends_with(characterization_mark) }
+    claim result == shortest(@value) + mark_for(self)
 
     @marked(shortest(@value))
   }
@@ -32,6 +32,20 @@ pub Limits is Shown {
   // A line for each limit, as in "lower limit 9.958 mm (spec 9.95, band 0.008)".
   fn text(self) -> Text uses nothing {
     claim if @is_characterization() { result.ends_with(characterization_mark) }
+    claim result.lines().size == @limit_count()
+    claim if @lower is some(limit) { result.lines()[0] == line_for(limit, "lower", @unit) }
+    claim if @upper is some(limit) {
+      result.lines()[@limit_count() - 1] == line_for(limit, "upper", @unit)
+    }
+
+    // No line of a characterization report can be taken for a production limit, or the reverse.
+    claim every line in result.lines() {
+      line.ends_with(" [CHARACTERIZATION ONLY]") == @is_characterization()
+    }
+
+    proof if @lower is some(lower) and @upper is some(upper) {
+      two_lines(lower.line(:lower, @unit), upper.line(:upper, @unit))
+    }
 
     @sides().map(((side, limit)) => limit.line(side, @unit)).join("\n")
   }
@@ -95,8 +109,11 @@ fn Limits.sides(self) -> List<(Side, Limit)> {
 }
 
 fn Limit.line(self, side: Side, unit: Unit) -> Text {
-  claim if @is_characterization { result.ends_with(characterization_mark) }
+  claim result == line_for(self, side.name, unit)
+  claim result.ends_with(" [CHARACTERIZATION ONLY]") == @is_characterization
+  claim is_one_line(result)
 
+  proof if unit is :other(name) { name_has_no_line_break(name) }
   details = "spec {shortest(@spec_limit)}, band {shortest(@band)}"
   @marked("{side} limit {shortest(@value)} {unit} ({details})")
 }
@@ -105,11 +122,15 @@ fn Limit.marked(self, text: Str) -> Text {
   if @is_characterization { text + characterization_mark } else { text }
 }
 
-fn shortest(measure: Measure) -> Text { measure.text().without_trailing_zeros() }
+fn shortest(measure: Measure) -> Text {
+  claim not result.has('\n')
+
+  measure.text().without_trailing_zeros()
+}
 
 // Whether there's just one row for each limit, with its numbers and its flag.
 spec fn Limits.is_reported_by(self, rows: [Row]) -> Bool {
-  rows.size == (if @lower is none or @upper is none { 1 } else { 2 })
+  rows.size == @limit_count()
     and (if @lower is some(limit) { rows[0].shows(:lower, limit) })
     and (if @upper is some(limit) { rows[rows.size - 1].shows(:upper, limit) })
 }
@@ -120,4 +141,27 @@ spec fn Row.shows(self, side: Side, limit: Limit) -> Bool {
     and @spec_limit == limit.spec_limit
     and @band == limit.band
     and (@mode is :characterization) == limit.is_characterization
+}
+
+spec fn Limits.limit_count(self) -> Int {
+  if @lower is none or @upper is none { 1 } else { 2 }
+}
+
+// A limit's line in the text report.
+spec fn line_for(limit: Limit, side: [u8], unit: Unit) -> [u8] {
+  side
+    + " limit "
+    + shortest(limit.value)
+    + " "
+    + unit.text()
+    + " (spec "
+    + shortest(limit.spec_limit)
+    + ", band "
+    + shortest(limit.band)
+    + ")"
+    + mark_for(limit)
+}
+
+spec fn mark_for(limit: Limit) -> [u8] {
+  if limit.is_characterization { " [CHARACTERIZATION ONLY]" } else { "" }
 }
