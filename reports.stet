@@ -60,20 +60,43 @@ pub fn Limits.to_json(self) -> Text uses nothing {
 
 // CSV for a spreadsheet, with a header and then a row for each limit.
 pub fn Limits.to_csv(self) -> Text uses nothing {
+  // A CSV reader finds just the cells that it should, once any ' against formulas is taken off.
+  spec expected = @expected_cells()
+  claim csv.rows(result, ',') returns found
+    and found.size == expected.size
+    and every row in 0..found.size {
+      found[row].size == 6 and every column in 0..6 {
+        csv.unescape_formula(found[row][column]) == expected[row][column]
+      }
+    }
+
+  sheet = @cells()
   var writer = csv.Writer.for_people(',')
-  writer.write_row(["side", "value", "spec_limit", "band", "unit", "mode"])
-  for row in @rows() {
-    writer.write_row([
-      row.side.name,
-      shortest(row.value),
-      shortest(row.spec_limit),
-      shortest(row.band),
-      row.unit,
-      row.mode.name,
-    ])
+  for at, cells in sheet {
+    invariant csv.is_written_table(writer.pending_text(), sheet[..at], ',', true)
+    invariant writer.escapes_formulas() and writer.separator_byte() == ','
+
+    spec before = writer.pending_text()
+    writer.write_row(cells)
+    proof csv.written_table_grows(writer.pending_text(), before, sheet, at, writer)
   }
 
+  proof csv.written_table_reads_back(writer.pending_text(), sheet, ',', true)
   writer.take_text()
+}
+
+fn Limits.cells(self) -> List<List<Text>> {
+  spec expected = @expected_cells()
+  claim result.size == expected.size and every row in 0..result.size {
+    result[row].size == 6 and every column in 0..6 { result[row][column] == expected[row][column] }
+  }
+
+  header: List<Text> = ["side", "value", "spec_limit", "band", "unit", "mode"]
+  [header] + @rows().map(row => row.cells())
+}
+
+fn Row.cells(self) -> List<Text> {
+  [@side.name, shortest(@value), shortest(@spec_limit), shortest(@band), @unit, @mode.name]
 }
 
 type Side = lower | upper
@@ -164,4 +187,17 @@ spec fn line_for(limit: Limit, side: [u8], unit: Unit) -> [u8] {
 
 spec fn mark_for(limit: Limit) -> [u8] {
   if limit.is_characterization { " [CHARACTERIZATION ONLY]" } else { "" }
+}
+
+// The CSV's header, and then a row for each limit that ends with its flag.
+spec fn Limits.expected_cells(self) -> [[[u8]]] {
+  var rows: [[[u8]]] = [["side", "value", "spec_limit", "band", "unit", "mode"]]
+  if @lower is some(limit) { rows = rows + [cells_for(limit, "lower", @unit)] }
+  if @upper is some(limit) { rows = rows + [cells_for(limit, "upper", @unit)] }
+  rows
+}
+
+spec fn cells_for(limit: Limit, side: [u8], unit: Unit) -> [[u8]] {
+  mode: [u8] = if limit.is_characterization { "characterization" } else { "production" }
+  [side, shortest(limit.value), shortest(limit.spec_limit), shortest(limit.band), unit.text(), mode]
 }
