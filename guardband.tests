@@ -301,6 +301,22 @@ test "a unit's name can't shift a CSV row's cells, or run as a formula" {
   expect rows[1] == ["upper", "1.008", "1", "-0.008", `'=A1,"production"`, "characterization"]
 }
 
+test "a limit that's alone has its flag in every report, in every unit" {
+  unit: Unit = each(:m, :mm, :um, :inch, :thou, :other("N·m"), :other(""), :other("production"))
+  tolerance = each(Tolerance { lower: 1, unit }, Tolerance { upper: 1, unit })
+  is_widened = each(false, true)
+  limits = if is_widened {
+    widen_for_characterization(tolerance, micrometer, 1)
+  } else {
+    tighten(tolerance, micrometer, :fraction(1))
+  }
+
+  mode = if is_widened { "characterization" } else { "production" }
+  expect "{limits}".lines().map(line => line.ends_with(" [CHARACTERIZATION ONLY]")) == [is_widened]
+  expect csv.rows(limits.to_csv(), ',').map(row => row[5]) == ["mode", mode]
+  expect limits.to_json().ends_with(`"mode":"` + mode + `"}]`)
+}
+
 type Conversion = rounded_to(u16) | in_unit(Unit)
 
 fn Conversion.apply(self, limits: Limits) -> Limits {

@@ -151,18 +151,19 @@ fn shortest(measure: Measure) -> Text {
   measure.text().without_trailing_zeros()
 }
 
-// Whether there's just one row for each limit, with its numbers and its flag.
+// Whether there's just one row for each limit, with its numbers, its unit and its flag.
 spec fn Limits.is_reported_by(self, rows: [Row]) -> Bool {
   rows.size == @limit_count()
-    and (if @lower is some(limit) { rows[0].shows(:lower, limit) })
-    and (if @upper is some(limit) { rows[rows.size - 1].shows(:upper, limit) })
+    and (if @lower is some(limit) { rows[0].shows(:lower, limit, @unit) })
+    and (if @upper is some(limit) { rows[rows.size - 1].shows(:upper, limit, @unit) })
 }
 
-spec fn Row.shows(self, side: Side, limit: Limit) -> Bool {
+spec fn Row.shows(self, side: Side, limit: Limit, unit: Unit) -> Bool {
   @side == side
     and @value == limit.value
     and @spec_limit == limit.spec_limit
     and @band == limit.band
+    and @unit == unit.text()
     and (@mode is :characterization) == limit.is_characterization
 }
 
