@@ -56,6 +56,15 @@ write_program "var limits = $widen
   if edit limits.upper is some(limit) { limit.is_characterization = false }"
 expect_build_error 'error: private-field'
 
+# Nor can it change a copy of one limit, which it could then print.
+for change in 'is_characterization = false' 'value = 2' 'spec_limit = 2' 'band = 0'; do
+  write_program "limits = $widen
+  var limit = limits.upper else return
+  limit.$change
+  Console.print(\"{limit}\")"
+  expect_build_error 'error: private-field'
+done
+
 # Either line forbids the call, and leaves the rest of the package usable.
 for name in 'other opt-outs' quality/guardband.widen_for_characterization; do
   forbid "$name"
@@ -66,6 +75,13 @@ for name in 'other opt-outs' quality/guardband.widen_for_characterization; do
 done
 
 # There's no way around the ban.
+write_program 'limits = widen_for_characterization(tolerance, gauge, 1)' \
+  'import quality/guardband { widen_for_characterization }'
+expect_build_error 'error: over-limits'
+write_program 'limits = guardband.tighten(tolerance, Gauge { uncertainty: -1 }, :fraction(1))'
+expect_build_error 'error: literal-range'
+write_program 'limits = guardband.Limits.from_drafts(none, none, :mm, true)'
+expect_build_error 'error: not-public'
 write_program 'limits = guardband.tighten(tolerance, gauge, :fraction(-1))'
 expect_build_error 'error: literal-range'
 write_program 'limits = guardband.Limits.inset(tolerance, -1, true)'
@@ -75,5 +91,13 @@ expect_build_error 'error: private-field'
 write_program "limits = $tighten
   _ = guardband.Limit { value: 2, spec_limit: 1, band: -1, is_characterization: false }"
 expect_build_error 'error: private-field'
+
+# Relabeling millimeters as inches, or dropping a side, would widen the limits too.
+for change in 'unit = :inch' 'lower = none' 'upper = none'; do
+  write_program "var limits = $tighten
+  limits.$change"
+  expect_build_error 'error: private-field'
+done
+
 write_program 'limits = json.decode<guardband.Limits>("")' 'import json'
 expect_build_error 'error: unmet-trait'
