@@ -26,6 +26,8 @@ pub fn smallest_band(target: F64, standard_deviation: F64, width: u64?) -> Int? 
   if not (risk_at(high, standard_deviation, width) <= target * safety_factor) { return none }
   while low < high {
     decreases high - low
+
+    // The answer stays between a band that misses the target and one that meets it.
     invariant meets_target(high, target, standard_deviation, width)
     invariant low == 0 or not meets_target(low - 1, target, standard_deviation, width)
 
