@@ -55,17 +55,31 @@ limits src/main.stet
 ```
 
 ## What's proved
-- `tighten` never puts a limit outside the spec, under either rule, and never flags one.
+**Limits**
+- `tighten` never puts a limit outside the spec, under either rule, and never flags one. Its limits reject every reading that's off the drawing.
 - Any limit that's outside its spec limit is flagged, and a lower limit is always below its upper one, whichever calls made them.
-- A fraction's band is exact, rounded up to nine places, or down when widening. It's refused just when the tolerance makes no sense, the window would close or a number wouldn't fit.
 - The marked call flags every limit that it returns.
-- Rounding and converting give the nearest limit that isn't outside the old one, and keep the flag.
-- A flagged limit's text ends with the mark. JSON has each limit's numbers and flag.
 - `judge` rejects just the readings outside the limits, and never gives a plain `:accept` to a reading that's out of spec or is judged by flagged limits.
-- No call panics. Passing a number outside its type's range, such as a negative uncertainty, is caught in your code: when it builds if it's a literal, and otherwise by a panic.
+
+**Bands**
+- A fraction's band is exact, rounded up to nine places, or down when widening. It's refused just when the tolerance makes no sense, the window would close or a number wouldn't fit.
+- At a target risk's band, the risk that's worked out from your gauge's uncertainty and coverage factor is at least one part in 10^12 under the target. At a band that's 0.000000001 narrower, it isn't. For a tolerance that makes sense, the rule is refused only if a band that uses up all the room still misses that aim. This proof stops at the risk as floating point gives it, and doesn't say how near that is to the true one.
+- Each call gives the `Refusal` that names its cause.
+
+**Conversions**
+- Rounding and converting give the nearest limit that isn't outside the old one, and keep the flag. They're refused just when the window would close, a number wouldn't fit, or a change of unit isn't between lengths.
+- Rounding passes no reading that was rejected, and changes no verdict on one that the gauge can show.
+- Converting changes no verdict on a size that nine places hold exactly in both units, where an inch is 25.4 mm.
+
+**Reports**
+- The text report has just one line for each limit, with its side, numbers and unit. Each line ends with the mark just if the limit is flagged, and so does a limit that's printed alone.
+- JSON and CSV read back as just one row for each limit, with its side, numbers, unit and mode. For CSV, that's once any `'` that guards against a formula is taken off.
+- These proofs stop at how a unit's name is spelled, and at how text and CSV spell a number.
+
+No call panics. Passing a number outside its type's range, such as a negative uncertainty, is caught in your code: when it builds if it's a literal, and otherwise by a check at run time, which panics.
 
 ## What's only tested
-- The size of a band for a target risk, and when that rule is refused. It's found in floating point, aiming one part in 10^12 under the target, and is compared with 60-digit values and with a numerical integral.
-- The sizes of the units, when a conversion is refused, and which `Refusal` is given.
-- The CSV report, and that the text report has every limit's line.
-- That an importing program can forbid the marked call, and can't forge a limit or clear its flag. The compiler enforces those, and test/importer.sh tries them.
+- That the floating-point risk is near enough to the true one, so that a band is never too narrow. Also that the risk falls as the band grows, so that the search misses no better band. Bands are compared with 60-digit values, some to the twelfth digit of the risk, and with a numerical integral for generated gauges.
+- The spelling of units, of numbers in text and CSV, and of JSON's keys and words.
+- That a unit's name can't run as a formula in the CSV.
+- That an importing program can forbid the marked call, and can't forge a limit or change any of its fields. The compiler enforces those, and test/importer.sh tries them.
