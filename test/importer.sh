@@ -36,10 +36,12 @@ expect_output() {
   test "$(tmp/main)" = "$1"
 }
 
+# Expects building the program at $2, or else src/main.stet, to fail with the error in $1.
 expect_build_error() {
-  if stet build > build.log 2>&1; then
+  program=${2:-src/main.stet}
+  if stet build "$program" -o tmp/main > build.log 2>&1; then
     echo "This shouldn't have built:"
-    cat src/main.stet
+    cat "$program"
     exit 1
   fi
 
@@ -101,3 +103,11 @@ done
 
 write_program 'limits = json.decode<guardband.Limits>("")' 'import json'
 expect_build_error 'error: unmet-trait'
+
+# The ban that users copy from README.md covers a project's other programs too.
+{ cat without-limits; grep -B 1 '^  nobody may use' "$package/README.md"; } > package.stet
+write_program "limits = $widen"
+mkdir src/study
+mv src/main.stet src/study/main.stet
+write_program "limits = $tighten"
+expect_build_error 'error: over-limits' src/study/main.stet
