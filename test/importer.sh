@@ -28,7 +28,7 @@ END
 }
 
 forbid() {
-  { cat without-limits; printf 'limits src/main.stet\n  nobody may use %s\n' "$1"; } > package.stet
+  { cat without-limits; echo "$1"; } > package.stet
 }
 
 expect_output() {
@@ -50,6 +50,7 @@ expect_build_error() {
 
 widen='guardband.widen_for_characterization(tolerance, gauge, 1)'
 tighten='guardband.tighten(tolerance, gauge, :fraction(1))'
+readme_ban=$(grep -B 1 '^  nobody may use' "$package/README.md")
 
 # A program that doesn't forbid the call can make it, but can't clear the flag.
 write_program "limits = $widen"
@@ -68,8 +69,8 @@ for change in 'is_characterization = false' 'value = 2' 'spec_limit = 2' 'band =
 done
 
 # Either line forbids the call, and leaves the rest of the package usable.
-for name in 'other opt-outs' quality/guardband.widen_for_characterization; do
-  forbid "$name"
+for block in "$(printf 'limits\n  nobody may use other opt-outs')" "$readme_ban"; do
+  forbid "$block"
   write_program "limits = $widen"
   expect_build_error 'error: over-limits'
   write_program "limits = $tighten"
@@ -104,10 +105,41 @@ done
 write_program 'limits = json.decode<guardband.Limits>("")' 'import json'
 expect_build_error 'error: unmet-trait'
 
-# The ban that users copy from README.md covers a project's other programs too.
-{ cat without-limits; grep -B 1 '^  nobody may use' "$package/README.md"; } > package.stet
-write_program "limits = $widen"
-mkdir src/study
-mv src/main.stet src/study/main.stet
-write_program "limits = $tighten"
-expect_build_error 'error: over-limits' src/study/main.stet
+# The ban holds in each of a project's programs, wherever the call is written: in the program's own
+# file, in another of the project's modules, or in a package that's been granted the call.
+mkdir helper
+cp "$package/package.stet" helper
+cat > helper/helper.stet <<END
+pub module
+
+import quality/guardband { Gauge, Limits, Refusal, Tolerance }
+
+pub fn limits(tolerance: Tolerance, gauge: Gauge) -> Limits fails Refusal
+    uses guardband.widen_for_characterization {
+  $widen
+}
+END
+sed '/^pub module/d' helper/helper.stet > src/helper.stet
+(cd helper && stet add "$package" quality/guardband)
+cp without-limits package.stet
+stet add ./helper acme/helper
+rm -r helper
+awk '1; /^package acme/ { print "  may use guardband.widen_for_characterization" }' package.stet \
+  > without-limits
+
+for program in src/main.stet src/study/main.stet tools/study.stet; do
+  for import in '' 'import /src/helper' 'import acme/helper'; do
+    call=${import:+'helper.limits(tolerance, gauge)'}
+    write_program "limits = ${call:-$widen}" "$import"
+    if [ "$program" != src/main.stet ]; then
+      mkdir -p "$(dirname "$program")"
+      mv src/main.stet "$program"
+      write_program "limits = $tighten"
+    fi
+
+    cp without-limits package.stet
+    stet build "$program" -o tmp/main
+    forbid "$readme_ban"
+    expect_build_error 'error: over-limits' "$program"
+  done
+done
