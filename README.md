@@ -48,11 +48,12 @@ upper limit 10.054 mm (spec 10.05, band -0.004) [CHARACTERIZATION ONLY]
 ```
 In JSON and CSV, its `mode` is `characterization` in place of `production`. A limit's `value` is a bare number, so if you write a report of your own, print the limit and not its value.
 
-To forbid the call, put this in your program's package.stet. A program that makes the call then won't build.
+To forbid the call, put this in your project's package.stet. No program of the project that makes the call will then build, even if it does so through another package.
 ```text
-limits src/main.stet
+limits
   nobody may use quality/guardband.widen_for_characterization
 ```
+A block with a path, such as `limits src/main.stet`, covers only the programs there. If your project has such blocks, add the line to each one, and give every program that needs the ban a block.
 
 ## What's proved
 **Limits**
