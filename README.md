@@ -26,7 +26,17 @@ demo/main.stet shows more.
   - `:fraction(r)` makes each band r times the uncertainty.
   - `:false_accept_risk(p)` makes each band just wide enough that a part which reads at the accept limit has at most a chance p of being out of spec, on either side. That's the specific risk of JCGM 106, with normally distributed errors. p is above 0 and below 0.5, so 2% is 0.02.
 
-Numbers are exact decimals with nine places, up to about ±9.2 billion. For one that your user typed, write `Measure.read(text)`, and check its range with `Uncertainty.of(number)`. Both return none for a bad one.
+Numbers are exact decimals with nine places, up to about ±9.2 billion, except that a risk has 18 places. Read what your user typed like this, and you'll get none if it's bad:
+
+| For | Write |
+|-|-|
+| A spec limit or a reading | `Measure.read(text)` |
+| An uncertainty | `Uncertainty.of(try Measure.read(text))` |
+| A resolution | `Resolution.of(try Measure.read(text))` |
+| A coverage factor | `CoverageFactor.of(try Factor.read(text))` |
+| A fraction | `Fraction.of(try Ratio.read(text))` |
+| A risk | `Risk.of(try Probability.read(text))` |
+| A unit's name | `UnitName.of(text)` |
 
 ## What you get
 `Limits` has a `unit`, and a `lower` and an `upper` wherever the tolerance did. Each has a `value`, its `spec_limit`, its `band` and the flag `is_characterization`.
@@ -77,7 +87,7 @@ A block with a path, such as `limits src/main.stet`, covers only the programs th
 - JSON and CSV read back as just one row for each limit, with its side, numbers, unit and mode. For CSV, that's once any `'` that guards against a formula is taken off.
 - These proofs stop at how a unit's name is spelled, and at how text and CSV spell a number.
 
-No call panics. Passing a number outside its type's range, such as a negative uncertainty, is caught in your code: when it builds if it's a literal, and otherwise by a check at run time, which panics.
+No call panics. Passing a value that its type rules out, such as a negative uncertainty or a unit's name with a line break, is caught in your code: when it builds if it's a literal, and otherwise by a check at run time, which panics.
 
 ## What's only tested
 - That the floating-point risk is near enough to the true one, so that a band is never too narrow. Also that the risk falls as the band grows, so that the search misses no better band. Bands are compared with 60-digit values, some to the twelfth digit of the risk, and with a numerical integral for generated gauges.

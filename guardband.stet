@@ -27,17 +27,23 @@ pub data Tolerance { lower: Measure? = none, upper: Measure? = none, unit: Unit 
 // An expanded uncertainty, in the tolerance's unit.
 pub type Uncertainty = Measure where it >= 0
 
+// The Decimals beneath CoverageFactor, Fraction and Risk. A type with a range has no `read`, so a
+// program needs these names for typed text, as in `Risk.of(try Probability.read(text))`.
+pub type Factor = Decimal(9)
+pub type Ratio = Decimal(9)
+pub type Probability = Decimal(18)
+
 // The k on a calibration certificate: the expanded uncertainty is k standard deviations.
-pub type CoverageFactor = Decimal(9) where it > 0
+pub type CoverageFactor = Factor where it > 0
 
 pub data Gauge { uncertainty: Uncertainty, coverage_factor: CoverageFactor = 2 }
 
 // A multiple of the expanded uncertainty. It may be more than 1.
-pub type Fraction = Decimal(9) where it >= 0
+pub type Fraction = Ratio where it >= 0
 
 // A probability, so 2% is 0.02. A part that reads right at a spec limit is already out of spec half
 // of the time, so a target of 0.5 or more would ask for limits that aren't tightened.
-pub type Risk = Decimal(18) where 0 < it < 0.5
+pub type Risk = Probability where 0 < it < 0.5
 
 // A decision rule, which says how wide each band is.
 // - `fraction`: that multiple of the expanded uncertainty.
