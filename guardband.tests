@@ -213,6 +213,14 @@ test "a conversion that isn't exact rounds inward" {
   expect limits.in_unit(:mm).values() == (9.958000023, 10.041999982)
 }
 
+test "converting there and back shows the drawing's spec limits, and the whole band" {
+  bore = Tolerance { lower: 11.98, upper: 12.02, unit: :mm }
+  limits = tighten(bore, Gauge { uncertainty: 0.005 }, :fraction(1)).in_unit(:inch).in_unit(:mm)
+  expect (limits.lower?.spec_limit, limits.upper?.spec_limit) == (11.98, 12.02)
+  expect limits.values() == (11.985000008, 12.014999998)
+  expect limits.bands() == (0.005000008, 0.005000002)
+}
+
 test "a widened limit keeps its flag in another unit" {
   limits = widen_for_characterization(shaft, micrometer, 1).in_unit(:um)
   expect limits.values() == (9942, 10_058) and limits.bands() == (-8, -8)
