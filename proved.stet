@@ -42,6 +42,16 @@ pub proof fn converting_changes_no_verdict(
   }
 }
 
+// The spec limits that a report shows don't depend on which units the limits have been through.
+pub proof fn spec_limits_never_drift(limits: Limits, detour: Unit, unit: Unit) {
+  claim if limits.in_unit(unit) returns direct
+      and limits.in_unit(detour) returns halfway
+      and halfway.in_unit(unit) returns indirect {
+    indirect.lower?.spec_limit == direct.lower?.spec_limit
+      and indirect.upper?.spec_limit == direct.upper?.spec_limit
+  }
+}
+
 // A unit's size in nanometers. An inch is defined as 25.4 mm, and a thou as a thousandth of that.
 spec fn size_of(unit: Unit) -> Int? {
   match unit {
