@@ -81,6 +81,7 @@ A block with a path, such as `limits src/main.stet`, covers only the programs th
 - Rounding and converting give the nearest limit that isn't outside the old one, and keep the flag. They're refused just when the window would close, a number wouldn't fit, or a change of unit isn't between lengths.
 - Rounding passes no reading that was rejected, and changes no verdict on one that the gauge can show.
 - Converting changes no verdict on a size that nine places hold exactly in both units, where an inch is 25.4 mm.
+- However many conversions it's been through, a `spec_limit` is the drawing's, rounded inward just once.
 
 **Reports**
 - The text report has just one line for each limit, with its side, numbers and unit. Each line ends with the mark just if the limit is flagged, and so does a limit that's printed alone.

@@ -44,30 +44,32 @@ pub fn Limits.rounded_to(self, resolution: Resolution) -> Limits fails Refusal u
   lower = @lower.map(limit => Draft {
     value: i128(limit.value.units) + (-i128(limit.value.units)).floor_mod(step),
     spec_limit: limit.spec_limit.units,
+    exact_spec_limit: limit.exact_spec_limit,
   })
 
   upper = @upper.map(limit => Draft {
     value: i128(limit.value.units) - limit.value.units.floor_mod(step),
     spec_limit: limit.spec_limit.units,
+    exact_spec_limit: limit.exact_spec_limit,
   })
 
   Limits.from_drafts(lower, upper, @unit, @is_characterization())
 }
 
 // Gives the same limits in another unit of length. Where nine places can't hold a number exactly,
-// it's rounded inward, and that goes for the spec limits too.
+// it's rounded inward, and that goes for the drawing's spec limits too.
 pub fn Limits.in_unit(self, unit: Unit) -> Limits fails Refusal uses nothing {
   // Each limit is the nearest one that isn't outside where it was.
   claim if succeeds and nanometers(@unit) is some(before) and nanometers(unit) is some(after) {
     (if @lower is some(exact) {
       result.lower is some(limit)
         and limit.value.units == (exact.value.units * before).ceil_div(after)
-        and limit.spec_limit.units == (exact.spec_limit.units * before).ceil_div(after)
+        and limit.spec_limit.units == Int(exact.exact_spec_limit).ceil_div(after)
     })
       and (if @upper is some(exact) {
         result.upper is some(limit)
           and limit.value.units == (exact.value.units * before).floor_div(after)
-          and limit.spec_limit.units == (exact.spec_limit.units * before).floor_div(after)
+          and limit.spec_limit.units == exact.exact_spec_limit.floor_div(after)
       })
   }
 
@@ -80,11 +82,11 @@ pub fn Limits.in_unit(self, unit: Unit) -> Limits fails Refusal uses nothing {
     spec refusal = refusal_for(
       @lower.map(limit => Place {
         value: (limit.value.units * before).ceil_div(after),
-        spec_limit: (limit.spec_limit.units * before).ceil_div(after),
+        spec_limit: Int(limit.exact_spec_limit).ceil_div(after),
       }),
       @upper.map(limit => Place {
         value: (limit.value.units * before).floor_div(after),
-        spec_limit: (limit.spec_limit.units * before).floor_div(after),
+        spec_limit: limit.exact_spec_limit.floor_div(after),
       }),
     )
 
@@ -98,12 +100,14 @@ pub fn Limits.in_unit(self, unit: Unit) -> Limits fails Refusal uses nothing {
   after = nanometers(unit) else fail :not_a_length
   lower = @lower.map(limit => Draft {
     value: ceil_div(i128(limit.value.units) * before, after),
-    spec_limit: ceil_div(i128(limit.spec_limit.units) * before, after),
+    spec_limit: ceil_div(limit.exact_spec_limit, after),
+    exact_spec_limit: limit.exact_spec_limit,
   })
 
   upper = @upper.map(limit => Draft {
     value: (i128(limit.value.units) * before).floor_div(after),
-    spec_limit: (i128(limit.spec_limit.units) * before).floor_div(after),
+    spec_limit: limit.exact_spec_limit.floor_div(after),
+    exact_spec_limit: limit.exact_spec_limit,
   })
 
   Limits.from_drafts(lower, upper, unit, @is_characterization())
@@ -120,10 +124,15 @@ table nanometers(unit: Unit) -> Nanometers? {
   :other(_) => none
 }
 
-// Whether both have limits on the same sides, with the same flag.
+// What to multiply by to put every length in one unit. Other units are never converted.
+fn scale_of(unit: Unit) -> Nanometers { nanometers(unit) else 1 }
+
+// Whether both have limits on the same sides, with the same flag and from the same drawing.
 spec fn Limits.is_like(self, other: Limits) -> Bool {
   @lower?.is_characterization == other.lower?.is_characterization
     and @upper?.is_characterization == other.upper?.is_characterization
+    and @lower?.exact_spec_limit == other.lower?.exact_spec_limit
+    and @upper?.exact_spec_limit == other.upper?.exact_spec_limit
 }
 
 // Where a limit and its spec limit would be, in a Measure's units, if numbers could be any size.

@@ -9,12 +9,23 @@ pub type Limit {
   pub readonly band: Measure,
   // Whether this limit came from `widen_for_characterization`.
   pub readonly is_characterization: Bool,
+  // The drawing's limit, times the `scale_of` its unit. `spec_limit` is this rounded inward, so
+  // that the errors of several conversions can't add up.
+  exact_spec_limit: WideUnits,
 }
+
+pub Limit is Equal
 
 // A side has a limit if the tolerance had one there.
 pub type Limits { pub readonly lower: Limit?, pub readonly upper: Limit?, pub readonly unit: Unit }
   claim @lower is not none or @upper is not none
   claim if @lower is some(lower) and @upper is some(upper) { lower.value < upper.value }
+  claim if @lower is some(limit) {
+    limit.spec_limit.units == Int(limit.exact_spec_limit).ceil_div(scale_of(@unit))
+  }
+  claim if @upper is some(limit) {
+    limit.spec_limit.units == limit.exact_spec_limit.floor_div(scale_of(@unit))
+  }
   claim if @lower is some(limit) { limit.band == limit.value - limit.spec_limit }
   claim if @upper is some(limit) { limit.band == limit.spec_limit - limit.value }
   claim if @lower is some(limit) { limit.value >= limit.spec_limit or limit.is_characterization }
@@ -56,12 +67,16 @@ pub fn Limits.judge(self, reading: Measure) -> Verdict uses nothing {
 type WideUnits = i128 where -(1 << 100) <= it <= 1 << 100
 
 // A limit that hasn't been checked yet.
-data Draft { value: WideUnits, spec_limit: WideUnits }
+data Draft { value: WideUnits, spec_limit: WideUnits, exact_spec_limit: WideUnits }
 
-fn Draft.moved(spec_limit: Measure, distance: i128) -> Draft {
+fn Draft.moved(spec_limit: Measure, unit: Unit, distance: i128) -> Draft {
   require -(1 << 99) <= distance <= 1 << 99
 
-  Draft { value: distance + spec_limit.units, spec_limit: spec_limit.units }
+  Draft {
+    value: distance + spec_limit.units,
+    spec_limit: spec_limit.units,
+    exact_spec_limit: i128(spec_limit.units) * scale_of(unit),
+  }
 }
 
 // Moves each spec limit inward by `band` units, or outward if that's negative.
@@ -71,8 +86,8 @@ fn Limits.inset(tolerance: Tolerance, band: i128, is_characterization: Bool) -> 
   proved require tolerance.lower is not none or tolerance.upper is not none
   proved require band >= 0 or is_characterization
 
-  lower = tolerance.lower.map(spec_limit => Draft.moved(spec_limit, band))
-  upper = tolerance.upper.map(spec_limit => Draft.moved(spec_limit, -band))
+  lower = tolerance.lower.map(spec_limit => Draft.moved(spec_limit, tolerance.unit, band))
+  upper = tolerance.upper.map(spec_limit => Draft.moved(spec_limit, tolerance.unit, -band))
   Limits.from_drafts(lower, upper, tolerance.unit, is_characterization)
 }
 
@@ -80,6 +95,14 @@ fn Limits.inset(tolerance: Tolerance, band: i128, is_characterization: Bool) -> 
 fn Limits.from_drafts(lower: Draft?, upper: Draft?, unit: Unit, is_characterization: Bool) -> Limits
     fails Refusal {
   proved require lower is not none or upper is not none
+  proved require if lower is some(draft) {
+    draft.spec_limit == Int(draft.exact_spec_limit).ceil_div(scale_of(unit))
+  }
+
+  proved require if upper is some(draft) {
+    draft.spec_limit == draft.exact_spec_limit.floor_div(scale_of(unit))
+  }
+
   proved require if lower is some(draft) { draft.value >= draft.spec_limit or is_characterization }
   proved require if upper is some(draft) { draft.value <= draft.spec_limit or is_characterization }
 
@@ -97,6 +120,7 @@ fn Draft.finish(self, band: i128, is_characterization: Bool) -> Limit fails Refu
     spec_limit: to_measure(@spec_limit),
     band: to_measure(band),
     is_characterization,
+    exact_spec_limit: @exact_spec_limit,
   }
 }
 
@@ -108,6 +132,12 @@ spec fn Limits.is_for(self, tolerance: Tolerance) -> Bool {
   @lower?.spec_limit == tolerance.lower
     and @upper?.spec_limit == tolerance.upper
     and @unit == tolerance.unit
+    and (if @lower is some(limit) { limit.is_exact_in(@unit) })
+    and (if @upper is some(limit) { limit.is_exact_in(@unit) })
+}
+
+spec fn Limit.is_exact_in(self, unit: Unit) -> Bool {
+  @exact_spec_limit == @spec_limit.units * scale_of(unit)
 }
 
 spec fn Limits.has_bands_of(self, units: Int) -> Bool {

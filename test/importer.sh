@@ -60,13 +60,19 @@ write_program "var limits = $widen
 expect_build_error 'error: private-field'
 
 # Nor can it change a copy of one limit, which it could then print.
-for change in 'is_characterization = false' 'value = 2' 'spec_limit = 2' 'band = 0'; do
+for change in 'is_characterization = false' 'value = 2' 'spec_limit = 2' 'band = 0' \
+    'exact_spec_limit = 2'; do
   write_program "limits = $widen
   var limit = limits.upper else return
   limit.$change
   Console.print(\"{limit}\")"
   expect_build_error 'error: private-field'
 done
+
+# It can compare limits, though they have a private field.
+write_program "limits = $tighten
+  if limits != limits.in_unit(:um).in_unit(:mm) or limits.upper == $widen.upper { return }"
+expect_output '0.900000000 false'
 
 # Either line forbids the call, and leaves the rest of the package usable.
 for block in "$(printf 'limits\n  nobody may use other opt-outs')" "$readme_ban"; do
