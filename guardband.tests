@@ -242,6 +242,14 @@ test "a conversion that closes the window, or goes out of range, is refused" {
   expect long.in_unit(:um) fails :out_of_range
 }
 
+test "a conversion that would make the spec limits meet or cross is refused" {
+  tiny = Tolerance { lower: 0.0001, upper: each(0.0002, 0.001), unit: :um }
+  expect widen_for_characterization(tiny, micrometer, 1).in_unit(:m) fails :spec_out_of_order
+
+  enough = widen_for_characterization(Tolerance { ..tiny, upper: 0.002 }, micrometer, 1).in_unit(:m)
+  expect (enough.lower?.spec_limit, enough.upper?.spec_limit) == (0.000000001, 0.000000002)
+}
+
 test "the text report has a line for each limit" {
   expect "{tighten(shaft, micrometer, :fraction(1))}" == """
     lower limit 9.958 mm (spec 9.95, band 0.008)
