@@ -20,6 +20,7 @@ pub Limit is Equal
 pub type Limits { pub readonly lower: Limit?, pub readonly upper: Limit?, pub readonly unit: Unit }
   claim @lower is not none or @upper is not none
   claim if @lower is some(lower) and @upper is some(upper) { lower.value < upper.value }
+  claim if @lower is some(lower) and @upper is some(upper) { lower.spec_limit < upper.spec_limit }
   claim if @lower is some(limit) {
     limit.spec_limit.units == Int(limit.exact_spec_limit).ceil_div(scale_of(@unit))
   }
