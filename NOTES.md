@@ -14,10 +14,10 @@
 5. If my program forbids the marked call, it can't get a widened limit out of this package.
 
 ## Other rules that a user would notice
-- A tolerance whose two limits are equal is refused as out of order, even by the marked call.
+- A tolerance whose two limits are equal is refused as out of order, even by the marked call. So is converting widened limits to a unit in which their spec limits would meet or cross.
 - An uncertainty of zero, or a fraction of zero, gives the spec limits themselves.
 - A limit from the marked call stays flagged even if it didn't move, or rounding took it back inside the spec.
-- Converting units rounds the drawing's spec limits inward too, so the band that's shown can be up to 0.000000001 less than the limit's distance from the drawing's. Back in the drawing's unit, both are exact. Limits that print alike are still unequal if their drawings' limits differ beyond nine places. If a widened tolerance is narrower than 0.000000002 of the new unit, the spec limits that are shown can meet or cross, though the accept limits never do.
+- Converting units rounds the drawing's spec limits inward too, so the band that's shown can be up to 0.000000001 less than the limit's distance from the drawing's. Back in the drawing's unit, both are exact. Limits that print alike are still unequal if their drawings' limits differ beyond nine places.
 - Converting there and back can tighten an accept limit slightly.
 - Reports can't be read back into limits, since that would be a way around a ban on the marked call.
 - A unit's name can't hold control characters, since they could hide the mark.

@@ -68,7 +68,7 @@ A block with a path, such as `limits src/main.stet`, covers only the programs th
 ## What's proved
 **Limits**
 - `tighten` never puts a limit outside the spec, under either rule, and never flags one. Its limits reject every reading that's off the drawing.
-- Any limit that's outside its spec limit is flagged, and a lower limit is always below its upper one, whichever calls made them.
+- Any limit that's outside its spec limit is flagged, whichever calls made it. A lower limit is always below its upper one, and so is a lower spec limit.
 - The marked call flags every limit that it returns.
 - `judge` rejects just the readings outside the limits, and never gives a plain `:accept` to a reading that's out of spec or is judged by flagged limits.
 
@@ -78,7 +78,7 @@ A block with a path, such as `limits src/main.stet`, covers only the programs th
 - Each call gives the `Refusal` that names its cause.
 
 **Conversions**
-- Rounding and converting give the nearest limit that isn't outside the old one, and keep the flag. They're refused just when the window would close, a number wouldn't fit, or a change of unit isn't between lengths.
+- Rounding and converting give the nearest limit that isn't outside the old one, and keep the flag. They're refused just when the window would close, the spec limits would meet or cross, a number wouldn't fit, or a change of unit isn't between lengths.
 - Rounding passes no reading that was rejected, and changes no verdict on one that the gauge can show.
 - Converting changes no verdict on a size that nine places hold exactly in both units, where an inch is 25.4 mm.
 - However many conversions it's been through, a `spec_limit` is the drawing's, rounded inward just once.

@@ -76,7 +76,8 @@ pub fn Limits.in_unit(self, unit: Unit) -> Limits fails Refusal uses nothing {
   claim if unit == @unit { succeeds and result == self }
   claim if succeeds { result.is_like(self) and result.unit == unit }
 
-  // Between lengths, it's refused only if that leaves no window, or a number doesn't fit.
+  // Between lengths, it's refused only if that leaves no window, the spec limits meet or cross, or
+  // a number doesn't fit.
   claim (fails :not_a_length) == (unit != @unit and (unit is :other(_) or @unit is :other(_)))
   claim if nanometers(@unit) is some(before) and nanometers(unit) is some(after) {
     spec refusal = refusal_for(
@@ -92,6 +93,7 @@ pub fn Limits.in_unit(self, unit: Unit) -> Limits fails Refusal uses nothing {
 
     succeeds == (refusal is none)
       and (fails :window_closed) == (refusal is some(:window_closed))
+      and (fails :spec_out_of_order) == (refusal is some(:spec_out_of_order))
       and (fails :out_of_range) == (refusal is some(:out_of_range))
   }
 
@@ -142,6 +144,10 @@ spec data Place { value: Int, spec_limit: Int }
 spec fn refusal_for(lower: Place?, upper: Place?) -> Refusal? {
   if lower is some(low) and upper is some(high) and low.value >= high.value {
     return :window_closed
+  }
+
+  if lower is some(low) and upper is some(high) and low.spec_limit >= high.spec_limit {
+    return :spec_out_of_order
   }
 
   if lower is some(low) and not low.fits_with(low.value - low.spec_limit) { return :out_of_range }

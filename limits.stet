@@ -108,6 +108,12 @@ fn Limits.from_drafts(lower: Draft?, upper: Draft?, unit: Unit, is_characterizat
   proved require if upper is some(draft) { draft.value <= draft.spec_limit or is_characterization }
 
   if lower is some(low) and upper is some(high) and low.value >= high.value { fail :window_closed }
+
+  // Widened limits can stay apart in a unit that's too large to tell their spec limits apart.
+  if lower is some(low) and upper is some(high) and low.spec_limit >= high.spec_limit {
+    fail :spec_out_of_order
+  }
+
   Limits {
     lower: lower.map(draft => draft.finish(draft.value - draft.spec_limit, is_characterization)),
     upper: upper.map(draft => draft.finish(draft.spec_limit - draft.value, is_characterization)),
