@@ -311,6 +311,12 @@ test "CSV gives each limit's mode" {
   ]
 }
 
+test "CSV starts with the byte order mark that Excel needs to show a unit such as N·m" {
+  torque = tighten(Tolerance { upper: 20, unit: :other("N·m") }, micrometer, :fraction(1))
+  expect torque.to_csv()
+    == "\u{feff}side,value,spec_limit,band,unit,mode\r\nupper,19.992,20,0.008,N·m,production\r\n"
+}
+
 test "a unit's name can't shift a CSV row's cells, or run as a formula" {
   tolerance = Tolerance { upper: 1, unit: :other(`=A1,"production"`) }
   rows = csv.rows(widen_for_characterization(tolerance, micrometer, 1).to_csv(), ',')
