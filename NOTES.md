@@ -21,4 +21,4 @@
 - Converting there and back can tighten an accept limit slightly.
 - Reports can't be read back into limits, since that would be a way around a ban on the marked call.
 - A unit's name can't hold control characters, since they could hide the mark.
-- The CSV is for spreadsheets. Its rows end in CR LF, and a unit's name that could run as a formula gets a `'` in front.
+- The CSV is for spreadsheets. It starts with a byte order mark, its rows end in CR LF, and a unit's name that could run as a formula gets a `'` in front.

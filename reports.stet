@@ -60,6 +60,8 @@ pub fn Limits.to_json(self) -> Text uses nothing {
 
 // CSV for a spreadsheet, with a header and then a row for each limit.
 pub fn Limits.to_csv(self) -> Text uses nothing {
+  claim result.starts_with("\u{feff}")
+
   // A CSV reader finds just the cells that it should, once any ' against formulas is taken off.
   spec expected = @expected_cells()
   claim csv.rows(result, ',') returns found
@@ -82,7 +84,9 @@ pub fn Limits.to_csv(self) -> Text uses nothing {
   }
 
   proof csv.written_table_reads_back(writer.pending_text(), sheet, ',', true)
-  writer.take_text()
+
+  // Without a byte order mark, Excel garbles a unit such as °C.
+  "\u{feff}" + writer.take_text()
 }
 
 fn Limits.cells(self) -> List<List<Text>> {
