@@ -93,5 +93,6 @@ No call panics. Passing a value that its type rules out, such as a negative unce
 ## What's only tested
 - That the floating-point risk is near enough to the true one, so that a band is never too narrow. Also that the risk falls as the band grows, so that the search misses no better band. Bands are compared with 60-digit values, some to the twelfth digit of the risk, and with a numerical integral for generated gauges.
 - The spelling of units, of numbers in text and CSV, and of JSON's keys and words.
+- That typed numbers are read exactly, and bad ones give none.
 - That a unit's name can't run as a formula in the CSV.
 - That an importing program can forbid the marked call, and can't forge a limit or change any of its fields. The compiler enforces those, and test/importer.sh tries them.
