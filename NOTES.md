@@ -1,13 +1,7 @@
 # Notes
 
 ## Open questions about the spec
-- **Which false-accept risk is meant?** We take the *specific* risk: the chance that a part is out of spec, given that it reads right at an accept limit. The *global* risk over a whole production run needs the process's distribution, which the spec doesn't list as an input.
-- **Is a window of no width closed?** We say yes, and refuse accept limits that meet as well as those that cross. That goes for rounded and converted limits too.
-- **How far is "slightly outside spec"?** The spec gives no number, so there's no cap. The engineer states the distance, as a fraction of the uncertainty.
-- **Which conversions and reports are wanted?** The spec names none. We convert between units of length and round to a gauge's resolution, and we write text, JSON and CSV.
-- **Does a one-sided tolerance have a natural end?** We assume not, so its window never closes. A flatness of at most 0.05 mm, with a band of 0.5, gets an upper limit of -0.45, which rejects every part. To refuse that, a tolerance would have to say that it can't go below zero. Giving it a lower limit of 0 doesn't do that, since that side then gets a band too.
-- **Should a widened limit's number be readable without its flag?** We say yes: `value` is a bare number, so a program can print it unmarked, or pass it to `tighten` as a spec limit. Hiding it behind a call that also returns the flag would make that harder to do by accident, but would change every caller.
-- **Should converting back undo a conversion's rounding?** We say no, so that no conversion ever moves an accept limit outward. But 9.958 mm comes back from inches as 9.958000023, which a gauge that shows 0.001 rounds to 9.959. So convert straight from the drawing's unit.
+- **Should `:spec_out_of_order` get new words?** It prints "the lower spec limit isn't below the upper one", which misleads if the cause is a tolerance that has both a lower limit and an end at zero. We left it, since new words would also reach tolerances that don't end at zero, and those are to stay as they were.
 
 ## Rules that must always hold
 1. Without the marked call, no accept limit is outside my spec limits, however it's converted or rounded.
@@ -15,12 +9,27 @@
 3. I get at least the band that my decision rule asks for. Rounding never takes any of it away.
 4. Every widened limit carries the characterization flag, through every conversion and into every report.
 5. If my program forbids the marked call, it can't get a widened limit out of this package.
+6. If my tolerance ends at zero, I get an upper accept limit above zero or a refusal, however it's rounded or converted.
+7. No widened limit is further outside the drawing than my gauge's uncertainty.
 
 ## Other rules that a user would notice
+The owner has settled these:
+- The false-accept risk is the *specific* risk, for a part that reads right at an accept limit, and not the global risk over a production run.
+- A window of no width is closed, so accept limits that meet are refused, even after rounding or converting.
+- The conversions are between units of length and to a gauge's resolution. The reports are text, JSON and CSV.
+- A limit's `value` stays a bare number, with README.md's warning.
+- Converting back never moves an accept limit outward. So 9.958 mm comes back from inches as 9.958000023, which a gauge that shows 0.001 rounds to 9.959. Convert straight from the drawing's unit.
+- The marked call refuses any fraction above 1 as `:too_far_outside`, whatever the uncertainty. A tolerance that makes no sense is refused for that first.
+- A tolerance can end at zero, in place of a lower limit. Zero gets no band, is never moved and isn't reported. A reading of zero passes, and one below it is always rejected.
+- If a tolerance ends at zero, an upper accept limit of zero or less is `:window_closed`. An upper spec limit of zero or less is `:spec_out_of_order`, on the drawing or after a conversion that leaves the accept limit above zero.
+
+These are our choices:
+- A tolerance that ends at zero and has a lower limit is `:spec_out_of_order`, even if that limit is 0 or there's no upper one.
+- Limits that end at zero are unequal to those that don't, though their reports are the same.
 - A tolerance whose two limits are equal is refused as out of order, even by the marked call. So is converting widened limits to a unit in which their spec limits would meet or cross.
 - An uncertainty of zero, or a fraction of zero, gives the spec limits themselves.
 - A limit from the marked call stays flagged even if it didn't move, or rounding took it back inside the spec.
-- Converting units rounds the drawing's spec limits inward too, so the band that's shown can be up to 0.000000001 less than the limit's distance from the drawing's. Back in the drawing's unit, both are exact. Limits that print alike are still unequal if their drawings' limits differ beyond nine places.
+- Converting units rounds the drawing's spec limits inward too, so the band that's shown can be up to 0.000000001 less than the limit's distance from the drawing's. A widened band can thus show that much beyond the uncertainty, though the limit isn't. Back in the drawing's unit, both are exact. Limits that print alike are still unequal if their drawings' limits differ beyond nine places.
 - Reports can't be read back into limits, since that would be a way around a ban on the marked call.
 - A unit's name can't hold control characters, since they could hide the mark.
 - The CSV is for spreadsheets. It starts with a byte order mark, its rows end in CR LF, and a unit's name that could run as a formula gets a `'` in front.
