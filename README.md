@@ -48,7 +48,7 @@ Numbers are exact decimals with nine places, up to about ±9.2 billion, except t
 | `limits.in_unit(unit)` | Converts to another unit of length, rounding inward. |
 | `"{limits}"`, `limits.to_json()`, `limits.to_csv()` | Write a line, an object or a row for each limit. |
 
-A call that can't give limits fails with a `Refusal`: `:window_closed`, `:no_spec_limit`, `:spec_out_of_order`, `:out_of_range` or `:not_a_length`.
+A call that can't give limits fails with a `Refusal`: `:window_closed`, `:no_spec_limit`, `:spec_out_of_order`, `:out_of_range`, `:not_a_length` or `:too_far_outside`.
 
 ## Characterization
 `guardband.widen_for_characterization(shaft, micrometer, 0.5)` moves each limit **outward** by half of the uncertainty, so it accepts parts that are out of spec. Each limit is flagged, and its band is negative:
@@ -56,7 +56,9 @@ A call that can't give limits fails with a `Refusal`: `:window_closed`, `:no_spe
 lower limit 9.946 mm (spec 9.95, band -0.004) [CHARACTERIZATION ONLY]
 upper limit 10.054 mm (spec 10.05, band -0.004) [CHARACTERIZATION ONLY]
 ```
-In JSON and CSV, its `mode` is `characterization` in place of `production`. A limit's `value` is a bare number, so if you write a report of your own, print the limit and not its value.
+A fraction above 1 is refused as `:too_far_outside`, so 50 typed for 50% gives no limits.
+
+In JSON and CSV, a widened limit's `mode` is `characterization` in place of `production`. A limit's `value` is a bare number, so if you write a report of your own, print the limit and not its value.
 
 To forbid the call, put this in your project's package.stet. No program of the project that makes the call will then build, even if it does so through another package.
 ```text
@@ -73,7 +75,7 @@ A block with a path, such as `limits src/main.stet`, covers only the programs th
 - `judge` rejects just the readings outside the limits, and never gives a plain `:accept` to a reading that's out of spec or is judged by flagged limits.
 
 **Bands**
-- A fraction's band is exact, rounded up to nine places, or down when widening. It's refused just when the tolerance makes no sense, the window would close or a number wouldn't fit.
+- A fraction's band is exact, rounded up to nine places, or down when widening. It's refused just when the tolerance makes no sense, the window would close, a number wouldn't fit or a fraction for widening is above 1.
 - At a target risk's band, the risk that's worked out from your gauge's uncertainty and coverage factor is at least one part in 10^12 under the target. At a band that's 0.000000001 narrower, it isn't. For a tolerance that makes sense, the rule is refused only if a band that uses up all the room still misses that aim. This proof stops at the risk as floating point gives it, and doesn't say how near that is to the true one.
 - Each call gives the `Refusal` that names its cause.
 

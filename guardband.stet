@@ -38,7 +38,7 @@ pub type CoverageFactor = Factor where it > 0
 
 pub data Gauge { uncertainty: Uncertainty, coverage_factor: CoverageFactor = 2 }
 
-// A multiple of the expanded uncertainty. It may be more than 1.
+// A multiple of the expanded uncertainty. It may be more than 1, except when widening.
 pub type Fraction = Ratio where it >= 0
 
 // A probability, so 2% is 0.02. A part that reads right at a spec limit is already out of spec half
@@ -51,7 +51,13 @@ pub type Risk = Probability where 0 < it < 0.5
 //   that chance of being out of spec.
 pub type Rule = fraction(Fraction) | false_accept_risk(Risk)
 
-pub type Refusal = no_spec_limit | spec_out_of_order | window_closed | out_of_range | not_a_length
+pub type Refusal =
+  | no_spec_limit
+  | spec_out_of_order
+  | window_closed
+  | out_of_range
+  | not_a_length
+  | too_far_outside
 
 Refusal is Shown {
   fn text(self) -> Text {
@@ -61,6 +67,8 @@ Refusal is Shown {
       :window_closed => "no window is left between the accept limits"
       :out_of_range => "a limit or a band is too large, so use a larger unit"
       :not_a_length => "only units of length can be converted"
+      :too_far_outside =>
+        "limits can be widened by one uncertainty at most, which is a fraction of 1"
     }
   }
 }
@@ -119,8 +127,8 @@ pub fn tighten(tolerance: Tolerance, gauge: Gauge, rule: Rule) -> Limits fails R
 }
 
 // Returns limits that are OUTSIDE the tolerance, by at most `fraction` of the uncertainty, for
-// studying a gauge. Each one is flagged, even if it didn't move. To forbid this call, a program
-// names it in a `nobody may use` line in its package.stet.
+// studying a gauge. A fraction above 1 is refused. Each limit is flagged, even if it didn't move.
+// To forbid this call, a program names it in a `nobody may use` line in its package.stet.
 pub restricted fn widen_for_characterization(
   tolerance: Tolerance,
   gauge: Gauge,
@@ -130,14 +138,16 @@ pub restricted fn widen_for_characterization(
 
   spec distance = (gauge.uncertainty.units * fraction.units).floor_div(1_000_000_000)
 
-  claim succeeds == has_room(tolerance, -distance)
+  claim succeeds == (fraction <= 1 and has_room(tolerance, -distance))
   claim if succeeds { result.is_for(tolerance) and result.has_bands_of(-distance) }
   claim if succeeds { result.is_characterization() }
   claim (fails :no_spec_limit) == (tolerance.lower is none and tolerance.upper is none)
   claim (fails :spec_out_of_order) == (width_of(tolerance) is some(width) and width <= 0)
-  claim if fails and has_room(tolerance, 0) { fails :out_of_range }
+  claim (fails :too_far_outside) == (fraction > 1 and has_room(tolerance, 0))
+  claim if fails and fraction <= 1 and has_room(tolerance, 0) { fails :out_of_range }
 
   check_tolerance(tolerance)
+  if fraction > 1 { fail :too_far_outside }
   outward = (i128(gauge.uncertainty.units) * fraction.units).floor_div(fraction_scale)
   Limits.inset(tolerance, -outward, is_characterization: true)
 }

@@ -149,6 +149,25 @@ test "widening doesn't rescue a tolerance that's out of order" {
   expect widen_for_characterization(backward, micrometer, 1) fails :spec_out_of_order
 }
 
+test "widening goes up to one uncertainty, and tightening goes further" {
+  limits = widen_for_characterization(shaft, micrometer, 1)
+  expect limits.values() == (9.942, 10.058)
+  expect limits.lower?.is_characterization == true and limits.upper?.is_characterization == true
+  expect tighten(shaft, micrometer, :fraction(3)).values() == (9.974, 10.026)
+}
+
+test "widening by a fraction above 1 is refused, whatever the uncertainty" {
+  gauge = Gauge { uncertainty: each(0.008, 0, 9_000_000_000) }
+  fraction: Fraction = each(1.000000001, 50, 9_000_000_000)
+  expect widen_for_characterization(shaft, gauge, fraction) fails :too_far_outside
+}
+
+test "a tolerance that makes no sense is refused for that, and not for its fraction" {
+  backward = Tolerance { lower: 10.05, upper: 9.95, unit: :mm }
+  expect widen_for_characterization(backward, micrometer, 50) fails :spec_out_of_order
+  expect widen_for_characterization(Tolerance { unit: :mm }, micrometer, 50) fails :no_spec_limit
+}
+
 test "a reading at an accept limit passes, and one in the band doesn't" {
   limits = tighten(shaft, micrometer, :fraction(1))
   expect limits.judge(each(9.958, 10, 10.042)) == :accept
