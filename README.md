@@ -20,7 +20,7 @@ upper limit 10.041 mm (spec 10.05, band 0.009)
 demo/main.stet shows more.
 
 ## What you give it
-- **A `Tolerance`** has a lower limit, an upper limit or both. Its unit is `:m`, `:mm`, `:um`, `:inch`, `:thou` or another, such as `:other("N·m")`.
+- **A `Tolerance`** has a lower limit, an upper limit or both. Its unit is `:m`, `:mm`, `:um`, `:inch`, `:thou` or another, such as `:other("N·m")`. It can end at zero in place of a lower limit, as described below.
 - **A `Gauge`** has an expanded uncertainty, **in the tolerance's unit**, and a `coverage_factor`, which is 2 unless you set it.
 - **A rule** is one of these:
   - `:fraction(r)` makes each band r times the uncertainty.
@@ -39,7 +39,7 @@ Numbers are exact decimals with nine places, up to about ±9.2 billion, except t
 | A unit's name | `UnitName.of(text)` |
 
 ## What you get
-`Limits` has a `unit`, and a `lower` and an `upper` wherever the tolerance did. Each has a `value`, its `spec_limit`, its `band` and the flag `is_characterization`.
+`Limits` has a `unit`, and a `lower` and an `upper` wherever the tolerance did, and it keeps the tolerance's `ends_at_zero`. Each limit has a `value`, its `spec_limit`, its `band` and the flag `is_characterization`.
 
 | Call | What it does |
 |-|-|
@@ -49,6 +49,17 @@ Numbers are exact decimals with nine places, up to about ±9.2 billion, except t
 | `"{limits}"`, `limits.to_json()`, `limits.to_csv()` | Write a line, an object or a row for each limit. |
 
 A call that can't give limits fails with a `Refusal`: `:window_closed`, `:no_spec_limit`, `:spec_out_of_order`, `:out_of_range`, `:not_a_length` or `:too_far_outside`.
+
+## A tolerance that ends at zero
+Flatness, runout and roughness can't be below zero. Say so, and a gauge that's too poor for the job gets a refusal, and not a negative limit that scraps every part. Don't give `lower: 0`, since that side would get a band and reject the best parts.
+```stet
+flatness = Tolerance { upper: 0.05, unit: :mm, ends_at_zero: true }
+```
+- Zero is no limit. It gets no band, widening doesn't move it, and it has no line or row in a report.
+- The upper band is the same as without `ends_at_zero`. A false-accept risk is worked out with no regard to the zero.
+- A reading of zero passes. One below zero is rejected, by flagged limits too.
+- An upper accept limit of zero or less is refused as `:window_closed`, even if it comes from rounding or converting.
+- The tolerance needs an upper limit, or it's `:no_spec_limit`. It's `:spec_out_of_order` if it has a lower limit, if its upper limit is zero or less, or if a conversion would take that spec limit to zero and leave the accept limit above it.
 
 ## Characterization
 `guardband.widen_for_characterization(shaft, micrometer, 0.5)` moves each limit **outward** by half of the uncertainty, so it accepts parts that are out of spec. Each limit is flagged, and its band is negative:

@@ -34,6 +34,7 @@ pub fn Limits.rounded_to(self, resolution: Resolution) -> Limits fails Refusal u
       value: limit.value.units.floor_div(resolution.units) * resolution.units,
       spec_limit: limit.spec_limit.units,
     }),
+    @ends_at_zero,
   )
 
   claim succeeds == (refusal is none)
@@ -53,7 +54,7 @@ pub fn Limits.rounded_to(self, resolution: Resolution) -> Limits fails Refusal u
     exact_spec_limit: limit.exact_spec_limit,
   })
 
-  Limits.from_drafts(lower, upper, @unit, @is_characterization())
+  Limits.from_drafts(lower, upper, @unit, @ends_at_zero, @is_characterization())
 }
 
 // Gives the same limits in another unit of length. Where nine places can't hold a number exactly,
@@ -76,8 +77,8 @@ pub fn Limits.in_unit(self, unit: Unit) -> Limits fails Refusal uses nothing {
   claim if unit == @unit { succeeds and result == self }
   claim if succeeds { result.is_like(self) and result.unit == unit }
 
-  // Between lengths, it's refused only if that leaves no window, the spec limits meet or cross, or
-  // a number doesn't fit.
+  // Between lengths, it's refused only if that leaves no window, the spec limits meet or cross, the
+  // upper one reaches an end at zero, or a number doesn't fit.
   claim (fails :not_a_length) == (unit != @unit and (unit is :other(_) or @unit is :other(_)))
   claim if nanometers(@unit) is some(before) and nanometers(unit) is some(after) {
     spec refusal = refusal_for(
@@ -89,6 +90,7 @@ pub fn Limits.in_unit(self, unit: Unit) -> Limits fails Refusal uses nothing {
         value: (limit.value.units * before).floor_div(after),
         spec_limit: limit.exact_spec_limit.floor_div(after),
       }),
+      @ends_at_zero,
     )
 
     succeeds == (refusal is none)
@@ -112,7 +114,7 @@ pub fn Limits.in_unit(self, unit: Unit) -> Limits fails Refusal uses nothing {
     exact_spec_limit: limit.exact_spec_limit,
   })
 
-  Limits.from_drafts(lower, upper, unit, @is_characterization())
+  Limits.from_drafts(lower, upper, unit, @ends_at_zero, @is_characterization())
 }
 
 type Nanometers = Int where 1 <= it <= 1_000_000_000
@@ -135,13 +137,19 @@ spec fn Limits.is_like(self, other: Limits) -> Bool {
     and @upper?.is_characterization == other.upper?.is_characterization
     and @lower?.exact_spec_limit == other.lower?.exact_spec_limit
     and @upper?.exact_spec_limit == other.upper?.exact_spec_limit
+    and @ends_at_zero == other.ends_at_zero
 }
 
 // Where a limit and its spec limit would be, in a Measure's units, if numbers could be any size.
 spec data Place { value: Int, spec_limit: Int }
 
 // Why limits can't be at these places, or none if they can.
-spec fn refusal_for(lower: Place?, upper: Place?) -> Refusal? {
+spec fn refusal_for(lower: Place?, upper: Place?, ends_at_zero: Bool) -> Refusal? {
+  if ends_at_zero and upper is some(high) {
+    if high.value <= 0 { return :window_closed }
+    if high.spec_limit <= 0 { return :spec_out_of_order }
+  }
+
   if lower is some(low) and upper is some(high) and low.value >= high.value {
     return :window_closed
   }

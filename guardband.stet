@@ -21,8 +21,15 @@ pub type Unit = m | mm | um | inch | thou | other(UnitName)
 // A line break or a terminal's escape code in a name could hide part of a report.
 pub type UnitName = Text where not it.chars.any(c => c.is_unsafe_to_print())
 
-// The spec limits on a drawing. A one-sided tolerance, such as flatness, leaves one of them out.
-pub data Tolerance { lower: Measure? = none, upper: Measure? = none, unit: Unit }
+// The spec limits on a drawing. A one-sided tolerance leaves one of them out.
+pub data Tolerance {
+  lower: Measure? = none,
+  upper: Measure? = none,
+  unit: Unit,
+  // For what can't be below zero, such as flatness. This stands in place of `lower`, but zero isn't
+  // a limit, so it gets no band.
+  ends_at_zero: Bool = false,
+}
 
 // An expanded uncertainty, in the tolerance's unit.
 pub type Uncertainty = Measure where it >= 0
@@ -110,11 +117,12 @@ pub fn tighten(tolerance: Tolerance, gauge: Gauge, rule: Rule) -> Limits fails R
     }
   }
 
-  // A refusal names its cause. Between two limits, any band that's too wide closes the window.
+  // A refusal names its cause. Between two ends, any band that's too wide closes the window.
   claim (fails :no_spec_limit) == (tolerance.lower is none and tolerance.upper is none)
-  claim (fails :spec_out_of_order) == (width_of(tolerance) is some(width) and width <= 0)
+  claim (fails :spec_out_of_order) == is_out_of_order(tolerance)
   claim if fails and has_room(tolerance, 0) {
-    if width_of(tolerance) is none { fails :out_of_range } else { fails :window_closed }
+    spec has_two_ends = width_of(tolerance) is not none or tolerance.ends_at_zero
+    if has_two_ends { fails :window_closed } else { fails :out_of_range }
   }
 
   check_tolerance(tolerance)
@@ -142,7 +150,7 @@ pub restricted fn widen_for_characterization(
   claim if succeeds { result.is_for(tolerance) and result.has_bands_of(-distance) }
   claim if succeeds { result.is_characterization() }
   claim (fails :no_spec_limit) == (tolerance.lower is none and tolerance.upper is none)
-  claim (fails :spec_out_of_order) == (width_of(tolerance) is some(width) and width <= 0)
+  claim (fails :spec_out_of_order) == is_out_of_order(tolerance)
   claim (fails :too_far_outside) == (fraction > 1 and has_room(tolerance, 0))
   claim if fails and fraction <= 1 and has_room(tolerance, 0) { fails :out_of_range }
 
@@ -158,7 +166,9 @@ fn band_for_risk(tolerance: Tolerance, gauge: Gauge, target: Risk) -> Int fails 
     width = u64((i128(upper.units) - lower.units).abs())
     risk.smallest_band(F64(target), standard_deviation, width) else fail :window_closed
   } else {
-    risk.smallest_band(F64(target), standard_deviation, none) else fail :out_of_range
+    // A band that's too large for a Measure would take any upper limit past zero.
+    refusal: Refusal = if tolerance.ends_at_zero { :window_closed } else { :out_of_range }
+    risk.smallest_band(F64(target), standard_deviation, none) else fail refusal
   }
 }
 
@@ -176,17 +186,31 @@ fn check_tolerance(tolerance: Tolerance) fails Refusal {
   if tolerance.lower is some(lower) and tolerance.upper is some(upper) and lower >= upper {
     fail :spec_out_of_order
   }
+
+  if tolerance.ends_at_zero {
+    if tolerance.lower is not none { fail :spec_out_of_order }
+    if tolerance.upper is some(upper) and upper <= 0 { fail :spec_out_of_order }
+  }
+}
+
+spec fn is_out_of_order(tolerance: Tolerance) -> Bool {
+  match (tolerance.lower, tolerance.upper) {
+    (none, none) => false
+    (some(_), none) => tolerance.ends_at_zero
+    (none, some(upper)) => tolerance.ends_at_zero and upper <= 0
+    (some(lower), some(upper)) => tolerance.ends_at_zero or upper <= lower
+  }
 }
 
 // Whether the tolerance makes sense, and moving its limits inward by `band` units leaves a window
 // whose numbers all fit in a Measure.
 spec fn has_room(tolerance: Tolerance, band: Int) -> Bool {
-  fits(band) and match (tolerance.lower, tolerance.upper) {
+  fits(band) and not is_out_of_order(tolerance) and match (tolerance.lower, tolerance.upper) {
     (none, none) => false
     (some(lower), none) => fits(lower.units + band)
-    (none, some(upper)) => fits(upper.units - band)
-    (some(lower), some(upper)) => lower < upper
-      and lower.units + band < upper.units - band
+    (none, some(upper)) =>
+      fits(upper.units - band) and (if tolerance.ends_at_zero { band < upper.units })
+    (some(lower), some(upper)) => lower.units + band < upper.units - band
       and fits(lower.units + band)
       and fits(upper.units - band)
   }

@@ -17,8 +17,17 @@ pub type Limit {
 pub Limit is Equal
 
 // A side has a limit if the tolerance had one there.
-pub type Limits { pub readonly lower: Limit?, pub readonly upper: Limit?, pub readonly unit: Unit }
+pub type Limits {
+  pub readonly lower: Limit?,
+  pub readonly upper: Limit?,
+  pub readonly unit: Unit,
+  // Whether the tolerance ended at zero, so that a reading below zero is rejected.
+  pub readonly ends_at_zero: Bool,
+}
   claim @lower is not none or @upper is not none
+  claim if @ends_at_zero {
+    @lower is none and @upper is some(limit) and limit.value > 0 and limit.spec_limit > 0
+  }
   claim if @lower is some(lower) and @upper is some(upper) { lower.value < upper.value }
   claim if @lower is some(lower) and @upper is some(upper) { lower.spec_limit < upper.spec_limit }
   claim if @lower is some(limit) {
@@ -50,7 +59,8 @@ pub type Verdict = accept | accept_for_characterization | reject
 pub fn Limits.judge(self, reading: Measure) -> Verdict uses nothing {
   claim (result is :reject)
     == ((@lower is some(low) and reading < low.value)
-      or (@upper is some(high) and reading > high.value))
+      or (@upper is some(high) and reading > high.value)
+      or (@ends_at_zero and reading < 0))
   claim if result is not :reject {
     (result is :accept_for_characterization) == @is_characterization()
   }
@@ -59,6 +69,7 @@ pub fn Limits.judge(self, reading: Measure) -> Verdict uses nothing {
   claim if result is :accept and @lower is some(limit) { reading >= limit.spec_limit }
   claim if result is :accept and @upper is some(limit) { reading <= limit.spec_limit }
 
+  if @ends_at_zero and reading < 0 { return :reject }
   if @lower is some(limit) and reading < limit.value { return :reject }
   if @upper is some(limit) and reading > limit.value { return :reject }
   if @is_characterization() { :accept_for_characterization } else { :accept }
@@ -85,17 +96,24 @@ fn Limits.inset(tolerance: Tolerance, band: i128, is_characterization: Bool) -> 
     fails Refusal {
   require -(1 << 99) <= band <= 1 << 99
   proved require tolerance.lower is not none or tolerance.upper is not none
+  proved require if tolerance.ends_at_zero { tolerance.lower is none }
   proved require band >= 0 or is_characterization
 
   lower = tolerance.lower.map(spec_limit => Draft.moved(spec_limit, tolerance.unit, band))
   upper = tolerance.upper.map(spec_limit => Draft.moved(spec_limit, tolerance.unit, -band))
-  Limits.from_drafts(lower, upper, tolerance.unit, is_characterization)
+  Limits.from_drafts(lower, upper, tolerance.unit, tolerance.ends_at_zero, is_characterization)
 }
 
 // All Limits are made here.
-fn Limits.from_drafts(lower: Draft?, upper: Draft?, unit: Unit, is_characterization: Bool) -> Limits
-    fails Refusal {
+fn Limits.from_drafts(
+  lower: Draft?,
+  upper: Draft?,
+  unit: Unit,
+  ends_at_zero: Bool,
+  is_characterization: Bool,
+) -> Limits fails Refusal {
   proved require lower is not none or upper is not none
+  proved require if ends_at_zero { lower is none }
   proved require if lower is some(draft) {
     draft.spec_limit == Int(draft.exact_spec_limit).ceil_div(scale_of(unit))
   }
@@ -108,16 +126,21 @@ fn Limits.from_drafts(lower: Draft?, upper: Draft?, unit: Unit, is_characterizat
   proved require if upper is some(draft) { draft.value <= draft.spec_limit or is_characterization }
 
   if lower is some(low) and upper is some(high) and low.value >= high.value { fail :window_closed }
+  if ends_at_zero and upper is some(high) and high.value <= 0 { fail :window_closed }
 
-  // Widened limits can stay apart in a unit that's too large to tell their spec limits apart.
+  // Widened limits can stay apart in a unit that's too large to tell their spec limits apart, or to
+  // tell the upper one from zero.
   if lower is some(low) and upper is some(high) and low.spec_limit >= high.spec_limit {
     fail :spec_out_of_order
   }
+
+  if ends_at_zero and upper is some(high) and high.spec_limit <= 0 { fail :spec_out_of_order }
 
   Limits {
     lower: lower.map(draft => draft.finish(draft.value - draft.spec_limit, is_characterization)),
     upper: upper.map(draft => draft.finish(draft.spec_limit - draft.value, is_characterization)),
     unit,
+    ends_at_zero,
   }
 }
 
@@ -139,6 +162,7 @@ spec fn Limits.is_for(self, tolerance: Tolerance) -> Bool {
   @lower?.spec_limit == tolerance.lower
     and @upper?.spec_limit == tolerance.upper
     and @unit == tolerance.unit
+    and @ends_at_zero == tolerance.ends_at_zero
     and (if @lower is some(limit) { limit.is_exact_in(@unit) })
     and (if @upper is some(limit) { limit.is_exact_in(@unit) })
 }

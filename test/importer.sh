@@ -89,7 +89,7 @@ write_program 'limits = widen_for_characterization(tolerance, gauge, 1)' \
 expect_build_error 'error: over-limits'
 write_program 'limits = guardband.tighten(tolerance, Gauge { uncertainty: -1 }, :fraction(1))'
 expect_build_error 'error: literal-range'
-write_program 'limits = guardband.Limits.from_drafts(none, none, :mm, true)'
+write_program 'limits = guardband.Limits.from_drafts(none, none, :mm, false, true)'
 expect_build_error 'error: not-public'
 write_program 'limits = guardband.tighten(tolerance, gauge, :fraction(-1))'
 expect_build_error 'error: literal-range'
@@ -101,8 +101,8 @@ write_program "limits = $tighten
   _ = guardband.Limit { value: 2, spec_limit: 1, band: -1, is_characterization: false }"
 expect_build_error 'error: private-field'
 
-# Relabeling millimeters as inches, or dropping a side, would widen the limits too.
-for change in 'unit = :inch' 'lower = none' 'upper = none'; do
+# Relabeling millimeters as inches, or dropping a side or the end at zero, would widen the limits too.
+for change in 'unit = :inch' 'lower = none' 'upper = none' 'ends_at_zero = false'; do
   write_program "var limits = $tighten
   limits.$change"
   expect_build_error 'error: private-field'
