@@ -82,16 +82,18 @@ A block with a path, such as `limits src/main.stet`, covers only the programs th
 **Limits**
 - `tighten` never puts a limit outside the spec, under either rule, and never flags one. Its limits reject every reading that's off the drawing.
 - Any limit that's outside its spec limit is flagged, whichever calls made it. A lower limit is always below its upper one, and so is a lower spec limit.
-- The marked call flags every limit that it returns.
-- `judge` rejects just the readings outside the limits, and never gives a plain `:accept` to a reading that's out of spec or is judged by flagged limits.
+- The marked call flags every limit that it returns. None is further outside the drawing than the gauge's uncertainty, and no rounding or converting takes one further out.
+- If a tolerance ends at zero, its upper accept limit and spec limit are above zero, whichever calls made them. A reading of zero passes, and one below zero never does.
+- `judge` rejects just the readings that are outside the limits or below an end at zero, and never gives a plain `:accept` to a reading that's out of spec or is judged by flagged limits.
 
 **Bands**
 - A fraction's band is exact, rounded up to nine places, or down when widening. It's refused just when the tolerance makes no sense, the window would close, a number wouldn't fit or a fraction for widening is above 1.
-- At a target risk's band, the risk that's worked out from your gauge's uncertainty and coverage factor is at least one part in 10^12 under the target. At a band that's 0.000000001 narrower, it isn't. For a tolerance that makes sense, the rule is refused only if a band that uses up all the room still misses that aim. This proof stops at the risk as floating point gives it, and doesn't say how near that is to the true one.
+- At a target risk's band, the risk that's worked out from your gauge's uncertainty and coverage factor is at least one part in 10^12 under the target. At a band that's 0.000000001 narrower, it isn't. For a tolerance that makes sense, the rule is refused only if a band that uses up all the room, or goes past an end at zero, still misses that aim. This proof stops at the risk as floating point gives it, and doesn't say how near that is to the true one.
+- Under either rule, an end at zero doesn't change the upper limit, and causes a refusal only if that limit wouldn't be above zero.
 - Each call gives the `Refusal` that names its cause.
 
 **Conversions**
-- Rounding and converting give the nearest limit that isn't outside the old one, and keep the flag. They're refused just when the window would close, the spec limits would meet or cross, a number wouldn't fit, or a change of unit isn't between lengths.
+- Rounding and converting give the nearest limit that isn't outside the old one, and keep the flag and any end at zero. They're refused just when the window would close, the spec limits would meet or cross, the upper one would reach an end at zero, a number wouldn't fit, or a change of unit isn't between lengths.
 - Rounding passes no reading that was rejected, and changes no verdict on one that the gauge can show.
 - Converting changes no verdict on a size that nine places hold exactly in both units, where an inch is 25.4 mm.
 - However many conversions it's been through, a `spec_limit` is the drawing's, rounded inward just once.
