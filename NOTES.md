@@ -1,7 +1,7 @@
 # Notes
 
 ## Open questions about the spec
-- **Should `:spec_out_of_order` get new words?** It prints "the lower spec limit isn't below the upper one", which misleads if the cause is a tolerance that has both a lower limit and an end at zero. We left it, since new words would also reach tolerances that don't end at zero, and those are to stay as they were.
+- **Should the CSV protect a serial or a name that looks like a number or a date?** A spreadsheet may show the serial `007` as 7, and `3-4` as a date. A `'` in front would stop that, but would be part of the cell for any other reader. We kept to the rules that the CSV already had, which only guard against formulas, so the file has the serial as it was given.
 
 ## Rules that must always hold
 1. Without the marked call, no accept limit is outside my spec limits, however it's converted or rounded.
@@ -11,6 +11,8 @@
 5. If my program forbids the marked call, it can't get a widened limit out of this package.
 6. If my tolerance ends at zero, I get an upper accept limit above zero or a refusal, however it's rounded or converted.
 7. No widened limit is further outside the drawing than my gauge's uncertainty.
+8. A part gets a plain `accept` only if every characteristic was measured, and every reading passed limits that aren't flagged.
+9. Every reading that I give appears just once in each report of its inspection, flagged if its limits are.
 
 ## Other rules that a user would notice
 The owner has settled these:
@@ -22,6 +24,12 @@ The owner has settled these:
 - The marked call refuses any fraction above 1 as `:too_far_outside`, whatever the uncertainty. A tolerance that makes no sense is refused for that first.
 - A tolerance can end at zero, in place of a lower limit. Zero gets no band, is never moved and isn't reported. A reading of zero passes, and one below it is always rejected.
 - If a tolerance ends at zero, an upper accept limit of zero or less is `:window_closed`. An upper spec limit of zero or less is `:spec_out_of_order`, on the drawing or after a conversion that leaves the accept limit above zero.
+- `:spec_out_of_order` prints "the spec limits are out of order, or don't agree with an end at zero".
+- A plan lists at least one characteristic, each with its own name. Names and serials follow the rule for a unit's name and can't be empty, and names match exactly.
+- A reading of a length may be in any unit of length, and is compared exactly. The first reading with an unknown name or a wrong unit refuses the whole inspection.
+- A reading that its limits don't pass is `hold` if it's inside or at the limits as they were drawn, and otherwise `reject`. A characteristic with no reading is `missing`.
+- A part's verdict is the first that applies of `reject`, `incomplete`, `hold`, `accept_for_characterization` and `accept`.
+- An inspection's reports go in the plan's order, and then in the order of the readings. The text's first line has the mark if any of the plan's limits are flagged, whatever the verdict.
 
 These are our choices:
 - A tolerance that ends at zero and has a lower limit is `:spec_out_of_order`, even if that limit is 0 or there's no upper one.
@@ -30,7 +38,10 @@ These are our choices:
 - An uncertainty of zero, or a fraction of zero, gives the spec limits themselves.
 - A limit from the marked call stays flagged even if it didn't move, or rounding took it back inside the spec.
 - Converting units rounds the drawing's spec limits inward too, so the band that's shown can be up to 0.000000001 less than the limit's distance from the drawing's. A widened band can thus show that much beyond the uncertainty, though the limit isn't. Back in the drawing's unit, both are exact. Limits that print alike are still unequal if their drawings' limits differ beyond nine places.
-- Reports can't be read back into limits, since that would be a way around a ban on the marked call.
-- A unit's name can't hold control characters, since they could hide the mark.
-- The CSV is for spreadsheets. It starts with a byte order mark, its rows end in CR LF, and a unit's name that could run as a formula gets a `'` in front.
+- Plans and inspections have their own types of refusal, so a program that matches every `Refusal` needs no new arms.
+- `:other("mm")` isn't a length, so a reading in it is `:wrong_unit` for limits in `:mm`, though both print alike.
+- Two readings that are just alike are both kept, and each has its own line.
+- Reports can't be read back, since that would be a way around a ban on the marked call, or to forge an inspection.
+- A name, a serial or a unit's name can't hold control characters, since they could hide the mark.
+- The CSV is for spreadsheets. It starts with a byte order mark, its rows end in CR LF, and a name, a serial or a unit's name that could run as a formula gets a `'` in front.
 - A spreadsheet, or a JSON reader that uses floats, may round a long number outward in its last digits. Round limits to the gauge's resolution before you report them.
