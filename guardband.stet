@@ -70,7 +70,7 @@ Refusal is Shown {
   fn text(self) -> Text {
     match self {
       :no_spec_limit => "the tolerance has neither a lower nor an upper limit"
-      :spec_out_of_order => "the lower spec limit isn't below the upper one"
+      :spec_out_of_order => "the spec limits are out of order, or don't agree with an end at zero"
       :window_closed => "no window is left between the accept limits"
       :out_of_range => "a limit or a band is too large, so use a larger unit"
       :not_a_length => "only units of length can be converted"

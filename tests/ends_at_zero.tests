@@ -1,5 +1,5 @@
 // Tolerances that end at zero, such as flatness, with only the names that an importer sees.
-import guardband { Gauge, Measure, Rule, Tolerance }
+import guardband { Gauge, Measure, Refusal, Rule, Tolerance }
 
 const micrometer = Gauge { uncertainty: 0.008 }
 
@@ -104,4 +104,9 @@ test "an end at zero isn't a spec limit" {
     micrometer,
     each(1, 50),
   ) fails :no_spec_limit
+}
+
+test "the words for spec limits that are out of order cover an end at zero" {
+  expect "{Refusal.spec_out_of_order}"
+    == "the spec limits are out of order, or don't agree with an end at zero"
 }
