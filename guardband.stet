@@ -4,7 +4,7 @@
 
 pub module
 
-part limits, conversions, reports, proofs/formats
+part limits, conversions, reports, plans, proofs/formats
 
 import csv
 import json { Json }
