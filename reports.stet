@@ -72,7 +72,22 @@ pub fn Limits.to_csv(self) -> Text uses nothing {
       }
     }
 
-  sheet = @cells()
+  for_spreadsheet(@cells())
+}
+
+// Every CSV report is written here.
+fn for_spreadsheet(sheet: [List<Text>]) -> Text {
+  proved require csv.has_valid_row_sizes(sheet)
+
+  claim result.starts_with("\u{feff}")
+  claim csv.rows(result, ',') returns found
+    and found.size == sheet.size
+    and every row in 0..found.size {
+      found[row].size == sheet[row].size and every column in 0..sheet[row].size {
+        csv.unescape_formula(found[row][column]) == sheet[row][column]
+      }
+    }
+
   var writer = csv.Writer.for_people(',')
   for at, cells in sheet {
     invariant csv.is_written_table(writer.pending_text(), sheet[..at], ',', true)
