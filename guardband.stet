@@ -4,7 +4,7 @@
 
 pub module
 
-part limits, conversions, reports, plans, plan_reports, proofs/formats
+part limits, conversions, reports, plans, plan_reports, inspections, proofs/formats
 
 import csv
 import json { Json }

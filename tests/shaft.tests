@@ -1,5 +1,5 @@
 // The shaft whose plan and inspections the other tests use.
-import guardband { Characteristic, Gauge, Limits, Plan, Tolerance }
+import guardband { Characteristic, Gauge, Limits, Name, Plan, Reading, Tolerance }
 
 pub const diameter = Tolerance { lower: 9.95, upper: 10.05, unit: :mm }
 pub const flatness = Tolerance { upper: 0.05, unit: :mm, ends_at_zero: true }
@@ -28,7 +28,14 @@ pub fn plan_with(diameter_limits: Limits) -> Plan {
 }
 
 // A plan that has the diameter's limits under each of these names.
-pub fn plan_named(names: [guardband.Name]) -> Plan {
+pub fn plan_named(names: [Name]) -> Plan {
   limits = tightened_diameter()
   Plan.new(names.map(name => Characteristic { name, limits }))
 }
+
+pub const good_readings: List<Reading> = [
+  Reading { name: "torque", value: 12.5, unit: :other("N·m") },
+  Reading { name: "diameter", value: 10.042, unit: :mm },
+  Reading { name: "flatness", value: 0, unit: :mm },
+  Reading { name: "diameter", value: 9958, unit: :um },
+]

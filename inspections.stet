@@ -1,0 +1,130 @@
+// Inspects a part against a plan. Only this package can make or change an inspection.
+
+part of guardband
+
+// What identifies a part.
+pub type Serial = Name
+
+// A length may be in any unit of length. Anything else has to be in the unit of its limits.
+pub data Reading { name: Name, value: Measure, unit: Unit }
+
+// `hold` is for a reading that the limits don't pass, but that's within the drawing's limits, so a
+// better gauge might pass it. `missing` is for a characteristic that has no reading.
+pub type Finding = accept | accept_for_characterization | hold | reject | missing
+
+pub type PartVerdict = accept | accept_for_characterization | hold | incomplete | reject
+
+// A finding, and what it's about.
+pub type Entry {
+  pub readonly name: Name,
+  // The value as it was given, or none if the finding is `missing`.
+  pub readonly reading: Measure?,
+  // The reading's unit, or that of the limits if there's no reading.
+  pub readonly unit: Unit,
+  pub readonly finding: Finding,
+  // Whether the characteristic's limits are flagged.
+  pub readonly is_characterization: Bool,
+}
+
+pub type Inspection {
+  pub readonly serial: Serial,
+  pub readonly verdict: PartVerdict,
+  // These are in the plan's order, and a characteristic's readings are in the order given.
+  pub readonly entries: List<Entry>,
+}
+
+// Each holds the name of the reading that's at fault.
+pub type InspectionRefusal = unknown_name(Name) | wrong_unit(Name)
+
+InspectionRefusal is Shown {
+  fn text(self) -> Text {
+    match self {
+      :unknown_name(name) => "the plan has no characteristic named \"{name}\""
+      :wrong_unit(name) =>
+        "a reading of \"{name}\" is in a unit that its limits can't be compared with"
+    }
+  }
+}
+
+// Gives each reading a finding, and the part a verdict. The readings may be in any order, and the
+// first bad one refuses the whole inspection.
+pub fn Plan.inspect(self, serial: Serial, readings: [Reading]) -> Inspection fails InspectionRefusal
+    uses nothing {
+  for reading in readings {
+    unit = @units.get(reading.name) else fail :unknown_name(reading.name)
+    if not are_comparable(reading.unit, unit) { fail :wrong_unit(reading.name) }
+  }
+
+  by_name = readings.group_by(reading => reading.name)
+  entries = @characteristics.flat_map(characteristic => {
+    if by_name.get(characteristic.name) is some(own) {
+      own.map(reading => characteristic.entry_for(reading))
+    } else {
+      [characteristic.missing_entry()]
+    }
+  })
+
+  Inspection { serial, verdict: verdict_for(entries), entries }
+}
+
+// Whether any of the plan's limits are flagged, whatever the verdict.
+pub fn Inspection.is_characterization(self) -> Bool {
+  @entries.any(entry => entry.is_characterization)
+}
+
+fn are_comparable(a: Unit, b: Unit) -> Bool {
+  a == b or (nanometers(a) is not none and nanometers(b) is not none)
+}
+
+fn Characteristic.entry_for(self, reading: Reading) -> Entry {
+  Entry {
+    name: @name,
+    reading: reading.value,
+    unit: reading.unit,
+    finding: @limits.finding_for(reading.value, reading.unit),
+    is_characterization: @limits.is_characterization(),
+  }
+}
+
+fn Characteristic.missing_entry(self) -> Entry {
+  Entry {
+    name: @name,
+    reading: none,
+    unit: @limits.unit,
+    finding: :missing,
+    is_characterization: @limits.is_characterization(),
+  }
+}
+
+// This doesn't call `judge`, since converting the reading to the limits' unit could round it or
+// overflow. Both are scaled to one small unit instead.
+fn Limits.finding_for(self, value: Measure, unit: Unit) -> Finding {
+  size = scaled(value, unit)
+  if @ends_at_zero and size < 0 { return :reject }
+
+  lower = @lower.map(limit => scaled(limit.value, @unit))
+  upper = @upper.map(limit => scaled(limit.value, @unit))
+  if is_within(size, lower, upper) {
+    if @is_characterization() { :accept_for_characterization } else { :accept }
+  } else if is_within(size, @lower?.exact_spec_limit, @upper?.exact_spec_limit) {
+    :hold
+  } else {
+    :reject
+  }
+}
+
+fn scaled(value: Measure, unit: Unit) -> WideUnits { i128(value.units) * scale_of(unit) }
+
+fn is_within(size: WideUnits, lower: WideUnits?, upper: WideUnits?) -> Bool {
+  if lower is some(low) and size < low { return false }
+  if upper is some(high) and size > high { return false }
+  true
+}
+
+fn verdict_for(entries: [Entry]) -> PartVerdict {
+  if entries.any(entry => entry.finding is :reject) { return :reject }
+  if entries.any(entry => entry.finding is :missing) { return :incomplete }
+  if entries.any(entry => entry.finding is :hold) { return :hold }
+  if entries.any(entry => entry.is_characterization) { return :accept_for_characterization }
+  :accept
+}
