@@ -4,7 +4,14 @@
 
 pub module
 
-part limits, conversions, reports, plans, plan_reports, inspections, proofs/formats
+part limits
+part conversions
+part reports
+part plans
+part plan_reports
+part inspections
+part inspection_reports
+part proofs/formats
 
 import csv
 import json { Json }

@@ -24,7 +24,7 @@ pub Limit is Shown {
   fn text(self) -> Text uses nothing {
     claim result == shortest(@value) + mark_for(self)
 
-    @marked(shortest(@value))
+    marked(shortest(@value), @is_characterization)
   }
 }
 
@@ -123,6 +123,10 @@ type Side = lower | upper
 // The flag is a word and not a Bool, so that a row makes sense without its header.
 type Mode = production | characterization
 
+fn mode_of(is_characterization: Bool) -> Mode {
+  if is_characterization { :characterization } else { :production }
+}
+
 data Row is Json {
   side: Side,
   value: Measure,
@@ -139,7 +143,7 @@ fn Limits.rows(self) -> List<Row> {
     spec_limit: limit.spec_limit,
     band: limit.band,
     unit: "{@unit}",
-    mode: if limit.is_characterization { :characterization } else { :production },
+    mode: mode_of(limit.is_characterization),
   })
 }
 
@@ -159,11 +163,11 @@ fn Limit.line(self, side: Side, unit: Unit) -> Text {
 
   proof if unit is :other(name) { name_has_no_line_break(name) }
   details = "spec {shortest(@spec_limit)}, band {shortest(@band)}"
-  @marked("{side} limit {shortest(@value)} {unit} ({details})")
+  marked("{side} limit {shortest(@value)} {unit} ({details})", @is_characterization)
 }
 
-fn Limit.marked(self, text: Str) -> Text {
-  if @is_characterization { text + characterization_mark } else { text }
+fn marked(text: Str, is_characterization: Bool) -> Text {
+  if is_characterization { text + characterization_mark } else { text }
 }
 
 fn shortest(measure: Measure) -> Text {

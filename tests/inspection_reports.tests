@@ -1,0 +1,90 @@
+// The record of an inspection, with only the names that an importer sees.
+import csv
+import guardband { Reading }
+import json
+import ./shaft { good_readings }
+
+const study_readings: List<Reading> = [
+  Reading { name: "diameter", value: 10.052, unit: :mm },
+  Reading { name: "flatness", value: 0.045, unit: :mm },
+  Reading { name: "torque", value: 13, unit: :other("N·m") },
+]
+
+test "the text has the verdict, and then a line for each finding" {
+  expect "{shaft.plan().inspect("SN-1", good_readings)}" == """
+    part SN-1: accept
+    diameter: 10.042 mm accept
+    diameter: 9958 um accept
+    flatness: 0 mm accept
+    torque: 12.5 N·m accept
+    """
+}
+
+test "a missing reading has no value, and the unit of its limits" {
+  readings = good_readings[1..] + [Reading { name: "diameter", value: 10.05, unit: :mm }]
+  inspection = shaft.plan().inspect("SN-1", readings)
+  expect "{inspection}".lines().last() == "torque: missing"
+  expect inspection.to_csv().lines().last() == "SN-1,torque,,N·m,missing,production,incomplete"
+  expect inspection.to_json().ends_with(
+    `{"part":"SN-1","name":"torque","reading":null,"unit":"N·m","finding":"missing",`
+      + `"mode":"production","verdict":"incomplete"}]`
+  )
+}
+
+test "the first line and a flagged characteristic's lines are marked, whatever the verdict" {
+  plan = shaft.plan_with(shaft.widened_diameter())
+  expect "{plan.inspect("SN-1", study_readings)}" == """
+    part SN-1: hold [CHARACTERIZATION ONLY]
+    diameter: 10.052 mm accept_for_characterization [CHARACTERIZATION ONLY]
+    flatness: 0.045 mm hold
+    torque: 13 N·m accept
+    """
+
+  expect "{plan.inspect("SN-1", [])}" == """
+    part SN-1: incomplete [CHARACTERIZATION ONLY]
+    diameter: missing [CHARACTERIZATION ONLY]
+    flatness: missing
+    torque: missing
+    """
+}
+
+test "a finding that's printed alone keeps its mark" {
+  plan = shaft.plan_with(shaft.widened_diameter())
+  inspection = plan.inspect("SN-1", [Reading { name: "diameter", value: 1, unit: :inch }])
+  expect "{inspection.entries[0]}" == "diameter: 1 in reject [CHARACTERIZATION ONLY]"
+}
+
+test "each row of the CSV has its characteristic's mode, and the part's verdict" {
+  expect shaft.plan_with(shaft.widened_diameter()).inspect("SN-1", study_readings).to_csv()
+    == "\u{feff}part,name,reading,unit,finding,mode,verdict\r\n"
+      + "SN-1,diameter,10.052,mm,accept_for_characterization,characterization,hold\r\n"
+      + "SN-1,flatness,0.045,mm,hold,production,hold\r\n"
+      + "SN-1,torque,13,N·m,accept,production,hold\r\n"
+}
+
+test "so does each object of the JSON" {
+  expect shaft.plan_with(shaft.widened_diameter()).inspect("SN-1", study_readings).to_json()
+    == `[{"part":"SN-1","name":"diameter","reading":10.052000000,"unit":"mm",`
+      + `"finding":"accept_for_characterization","mode":"characterization","verdict":"hold"},`
+      + `{"part":"SN-1","name":"flatness","reading":0.045000000,"unit":"mm",`
+      + `"finding":"hold","mode":"production","verdict":"hold"},`
+      + `{"part":"SN-1","name":"torque","reading":13.000000000,"unit":"N·m",`
+      + `"finding":"accept","mode":"production","verdict":"hold"}]`
+}
+
+test "a serial or a name can't shift a CSV row's cells, or run as a formula" {
+  plan = shaft.plan_named([`Ø10, "A"`])
+  inspection = plan.inspect("=1+1", [Reading { name: `Ø10, "A"`, value: 10, unit: :mm }])
+  expect inspection.to_csv().starts_with("\u{feff}")
+  expect csv.rows(inspection.to_csv(), ',')[1]
+    == ["'=1+1", `Ø10, "A"`, "10", "mm", "accept", "production", "accept"]
+  expect json.parse(inspection.to_json()).root().item(0).at("part").text() == "=1+1"
+  expect csv.rows(shaft.plan_named(["@A1"]).inspect("1", []).to_csv(), ',')[1][1] == "'@A1"
+}
+
+test "a negative reading is a number in the CSV, with no guard against formulas" {
+  inspection =
+    shaft.plan().inspect("SN-1", [Reading { name: "flatness", value: -0.001, unit: :mm }])
+  expect csv.rows(inspection.to_csv(), ',')[2]
+    == ["SN-1", "flatness", "-0.001", "mm", "reject", "production", "reject"]
+}
