@@ -1,6 +1,6 @@
 #!/bin/sh
 # Adds the package to a new program, and checks that the program can forbid the marked call and has
-# no other way to widen a limit or to clear its flag.
+# no other way to widen a limit or to clear its flag, and can't forge or change an inspection.
 set -e
 
 package=$PWD
@@ -110,6 +110,38 @@ done
 
 write_program 'limits = json.decode<guardband.Limits>("")' 'import json'
 expect_build_error 'error: unmet-trait'
+
+# A program can read an inspection, but can't forge or change one, or the plan that it came from.
+inspect="limits = $widen
+  var plan = guardband.Plan.new([guardband.Characteristic { name: \"a\", limits }])
+  var inspection = plan.inspect(\"SN-1\", [])
+  var entry = copy inspection.entries[0]"
+
+write_inspection() {
+  write_program "$inspect
+  $1
+  Console.print(\"{plan.characteristics.size} {inspection.verdict} {entry.finding}\")" "${2:-}"
+}
+
+cp without-limits package.stet
+write_inspection ''
+expect_output "$(printf '1 incomplete missing\n1.100000000 true')"
+
+for change in 'inspection.verdict = :accept' 'inspection.serial = "SN-2"' \
+    'inspection.entries.clear()' 'inspection.entries[0].finding = :accept' \
+    'inspection = guardband.Inspection { ..inspection, verdict: :accept }' \
+    'entry.name = "b"' 'entry.reading = 1' 'entry.unit = :inch' 'entry.finding = :accept' \
+    'entry.is_characterization = false' 'entry = guardband.Entry { ..entry, finding: :accept }' \
+    'plan.characteristics.clear()' 'plan.characteristics[0].name = "b"' 'plan.units.clear()' \
+    'plan = guardband.Plan { ..plan, characteristics: [] }'; do
+  write_inspection "$change"
+  expect_build_error 'error: private-field'
+done
+
+for type in Inspection Entry Plan; do
+  write_inspection "_ = json.decode<guardband.$type>(\"\")" 'import json'
+  expect_build_error 'error: unmet-trait'
+done
 
 # The ban holds in each of a project's programs, wherever the call is written: in the program's own
 # file, in another of the project's modules, or in a package that's been granted the call.
