@@ -32,6 +32,18 @@ pub type Inspection {
   // These are in the plan's order, and a characteristic's readings are in the order given.
   pub readonly entries: List<Entry>,
 }
+  claim @entries.size > 0
+  claim if @entries.any(entry => entry.finding is :reject) {
+    @verdict is :reject
+  } else if @entries.any(entry => entry.finding is :missing) {
+    @verdict is :incomplete
+  } else if @entries.any(entry => entry.finding is :hold) {
+    @verdict is :hold
+  } else if @entries.any(entry => entry.is_characterization) {
+    @verdict is :accept_for_characterization
+  } else {
+    @verdict is :accept
+  }
 
 // Each holds the name of the reading that's at fault.
 pub type InspectionRefusal = unknown_name(Name) | wrong_unit(Name)
@@ -50,7 +62,25 @@ InspectionRefusal is Shown {
 // first bad one refuses the whole inspection.
 pub fn Plan.inspect(self, serial: Serial, readings: [Reading]) -> Inspection fails InspectionRefusal
     uses nothing {
-  for reading in readings {
+  claim succeeds == every reading in readings { @fault_in(reading) is none }
+  claim if fails refusal {
+    any at in 0..readings.size {
+      @fault_in(readings[at]) == refusal
+        and every reading in readings[..at] { @fault_in(reading) is none }
+    }
+  }
+
+  claim if succeeds { result.serial == serial }
+  claim if succeeds {
+    identical(
+      result.entries,
+      @characteristics.flat_map(characteristic => expected_entries(characteristic, readings)),
+    )
+  }
+
+  for at, reading in readings {
+    invariant every done in readings[..at] { @fault_in(done) is none }
+
     unit = @units.get(reading.name) else fail :unknown_name(reading.name)
     if not are_comparable(reading.unit, unit) { fail :wrong_unit(reading.name) }
   }
@@ -99,6 +129,8 @@ fn Characteristic.missing_entry(self) -> Entry {
 // This doesn't call `judge`, since converting the reading to the limits' unit could round it or
 // overflow. Both are scaled to one small unit instead.
 fn Limits.finding_for(self, value: Measure, unit: Unit) -> Finding {
+  claim result == expected_finding(self, value, unit)
+
   size = scaled(value, unit)
   if @ends_at_zero and size < 0 { return :reject }
 
@@ -127,4 +159,52 @@ fn verdict_for(entries: [Entry]) -> PartVerdict {
   if entries.any(entry => entry.finding is :hold) { return :hold }
   if entries.any(entry => entry.is_characterization) { return :accept_for_characterization }
   :accept
+}
+
+// Why the plan can't judge this reading, or none if it can.
+spec fn Plan.fault_in(self, reading: Reading) -> InspectionRefusal? {
+  named = @characteristics.first_where(characteristic => characteristic.name == reading.name)
+  unit = named?.limits.unit else return :unknown_name(reading.name)
+  if unit != reading.unit and (unit is :other(_) or reading.unit is :other(_)) {
+    :wrong_unit(reading.name)
+  } else {
+    none
+  }
+}
+
+// An entry for each of the characteristic's readings, in their order, or else one that's `missing`.
+spec fn expected_entries(characteristic: Characteristic, readings: [Reading]) -> List<Entry> {
+  name = characteristic.name
+  limits = characteristic.limits
+  is_characterization = limits.is_characterization()
+  own = readings.filter(reading => reading.name == name)
+  if own.size == 0 {
+    return [
+      Entry { name, reading: none, unit: limits.unit, finding: :missing, is_characterization },
+    ]
+  }
+
+  own.map(reading => Entry {
+    name,
+    reading: reading.value,
+    unit: reading.unit,
+    finding: expected_finding(limits, reading.value, reading.unit),
+    is_characterization,
+  })
+}
+
+spec fn expected_finding(limits: Limits, value: Measure, unit: Unit) -> Finding {
+  size = value.units * scale_of(unit)
+  scale = scale_of(limits.unit)
+  is_possible = value >= 0 or not limits.ends_at_zero
+  is_passed = (if limits.lower is some(limit) { size >= limit.value.units * scale })
+    and (if limits.upper is some(limit) { size <= limit.value.units * scale })
+  is_on_drawing = (if limits.lower is some(limit) { size >= limit.exact_spec_limit })
+    and (if limits.upper is some(limit) { size <= limit.exact_spec_limit })
+
+  if is_possible and is_passed {
+    return if limits.is_characterization() { :accept_for_characterization } else { :accept }
+  }
+
+  if is_possible and is_on_drawing { :hold } else { :reject }
 }
