@@ -11,6 +11,7 @@ part plans
 part plan_reports
 part inspections
 part inspection_reports
+part proofs/entries
 part proofs/formats
 
 import csv

@@ -78,6 +78,29 @@ pub fn Plan.inspect(self, serial: Serial, readings: [Reading]) -> Inspection fai
     )
   }
 
+  // No reading is lost or recorded twice, and none is made up, even if several are just alike.
+  claim if succeeds {
+    every reading: Reading {
+      result.entries.count(entry => entry.is_of(reading))
+        == readings.count(given => given == reading)
+    }
+  } by {
+    recorded_once(@characteristics, readings, reading)
+  }
+
+  // Each finding comes from the limits that have its name.
+  claim if succeeds {
+    every entry in result.entries {
+      any characteristic in @characteristics { entry.is_judged_by(characteristic, readings) }
+    }
+  }
+
+  claim if succeeds {
+    every characteristic in @characteristics {
+      any entry in result.entries { entry.is_judged_by(characteristic, readings) }
+    }
+  }
+
   for at, reading in readings {
     invariant every done in readings[..at] { @fault_in(done) is none }
 
@@ -194,17 +217,42 @@ spec fn expected_entries(characteristic: Characteristic, readings: [Reading]) ->
 }
 
 spec fn expected_finding(limits: Limits, value: Measure, unit: Unit) -> Finding {
+  // Limits that aren't flagged pass nothing that's off the drawing.
+  claim if not limits.is_characterization() {
+    (result is not :reject) == is_on_drawing(limits, value, unit)
+  }
+
   size = value.units * scale_of(unit)
   scale = scale_of(limits.unit)
-  is_possible = value >= 0 or not limits.ends_at_zero
   is_passed = (if limits.lower is some(limit) { size >= limit.value.units * scale })
     and (if limits.upper is some(limit) { size <= limit.value.units * scale })
-  is_on_drawing = (if limits.lower is some(limit) { size >= limit.exact_spec_limit })
-    and (if limits.upper is some(limit) { size <= limit.exact_spec_limit })
+    and (if limits.ends_at_zero { value >= 0 })
 
-  if is_possible and is_passed {
+  if is_passed {
     return if limits.is_characterization() { :accept_for_characterization } else { :accept }
   }
 
-  if is_possible and is_on_drawing { :hold } else { :reject }
+  if is_on_drawing(limits, value, unit) { :hold } else { :reject }
+}
+
+spec fn is_on_drawing(limits: Limits, value: Measure, unit: Unit) -> Bool {
+  size = value.units * scale_of(unit)
+  (if limits.lower is some(limit) { size >= limit.exact_spec_limit })
+    and (if limits.upper is some(limit) { size <= limit.exact_spec_limit })
+    and (if limits.ends_at_zero { value >= 0 })
+}
+
+spec fn Entry.is_of(self, reading: Reading) -> Bool {
+  @name == reading.name and @reading == reading.value and @unit == reading.unit
+}
+
+spec fn Entry.is_judged_by(self, characteristic: Characteristic, readings: [Reading]) -> Bool {
+  @name == characteristic.name
+    and @is_characterization == characteristic.limits.is_characterization()
+    and if @reading is some(value) {
+      readings.any(reading => @is_of(reading))
+        and @finding == expected_finding(characteristic.limits, value, @unit)
+    } else {
+      @finding is :missing and not readings.any(reading => reading.name == @name)
+    }
 }

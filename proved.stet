@@ -1,7 +1,10 @@
 // Rules about several calls, worded as the harm that must never reach the people at the gauge. They
 // see only what an importer sees, and share no spec function with the calls' own claims.
 
-import ./guardband { Fraction, Gauge, Limits, Measure, Resolution, Rule, Tolerance, Unit }
+import ./guardband {
+  Characteristic, Fraction, Gauge, Limits, Measure, Plan, Reading, Resolution, Rule, Serial,
+  Tolerance, Unit,
+}
 
 // Whatever the rule and the gauge, an operator never passes a reading that's off the drawing.
 pub proof fn only_readings_in_spec_pass(
@@ -112,6 +115,114 @@ pub proof fn spec_limits_never_drift(limits: Limits, detour: Unit, unit: Unit) {
       and indirect.upper?.spec_limit == direct.upper?.spec_limit
   }
 }
+
+// A part gets a plain `accept` just if every characteristic was measured, and every reading passed
+// limits that aren't flagged.
+pub proof fn only_good_parts_ship(plan: Plan, serial: Serial, readings: [Reading]) {
+  claim if plan.inspect(serial, readings) returns inspection {
+    (inspection.verdict is :accept)
+      == every characteristic in plan.characteristics { is_good(characteristic, readings) }
+  }
+
+  // No reading gets by for want of limits to judge it.
+  claim if plan.inspect(serial, readings) returns _ {
+    every reading in readings {
+      plan.characteristics.any(characteristic => characteristic.name == reading.name)
+    }
+  }
+}
+
+// A finding is flagged just if its limits are, and the inspection just if any of the plan's are.
+pub proof fn flags_reach_the_record(plan: Plan, serial: Serial, readings: [Reading]) {
+  claim if plan.inspect(serial, readings) returns inspection {
+    every entry in inspection.entries {
+      every characteristic in plan.characteristics {
+        if entry.name == characteristic.name {
+          entry.is_characterization == characteristic.limits.is_characterization()
+        }
+      }
+    }
+  }
+
+  claim if plan.inspect(serial, readings) returns inspection {
+    inspection.is_characterization()
+      == plan.characteristics.any(characteristic => characteristic.limits.is_characterization())
+  }
+}
+
+// In the limits' own unit, an inspection passes just what the operator at the gauge does.
+pub proof fn findings_agree_with_the_gauge(plan: Plan, serial: Serial, readings: [Reading]) {
+  claim if plan.inspect(serial, readings) returns inspection {
+    every entry in inspection.entries {
+      every characteristic in plan.characteristics {
+        if entry.name == characteristic.name
+            and entry.unit == characteristic.limits.unit
+            and entry.reading is some(value) {
+          match characteristic.limits.judge(value) {
+            :accept => entry.finding is :accept
+            :accept_for_characterization => entry.finding is :accept_for_characterization
+            :reject => entry.finding is :hold | :reject
+          }
+        }
+      }
+    }
+  }
+}
+
+// Tightened limits never scrap a part that's on the drawing, or keep one that's off it, whatever
+// units the limits and the reading are in.
+pub proof fn only_readings_off_the_drawing_are_rejected(
+  tolerance: Tolerance,
+  gauge: Gauge,
+  rule: Rule,
+  unit: Unit,
+  resolution: Resolution,
+  plan: Plan,
+  serial: Serial,
+  readings: [Reading],
+) {
+  claim if guardband.tighten(tolerance, gauge, rule) returns tightened
+      and tightened.in_unit(unit) returns converted
+      and converted.rounded_to(resolution) returns limits
+      and plan.inspect(serial, readings) returns inspection {
+    every entry in inspection.entries {
+      every characteristic in plan.characteristics {
+        if entry.name == characteristic.name
+            and characteristic.limits == limits
+            and entry.reading is some(value) {
+          (entry.finding is not :reject) == is_on_drawing(tolerance, value, entry.unit)
+        }
+      }
+    }
+  }
+}
+
+spec fn is_good(characteristic: Characteristic, readings: [Reading]) -> Bool {
+  not characteristic.limits.is_characterization()
+    and readings.any(reading => reading.name == characteristic.name)
+    and every reading in readings {
+      if reading.name == characteristic.name { passes(characteristic.limits, reading) }
+    }
+}
+
+spec fn passes(limits: Limits, reading: Reading) -> Bool {
+  size = amount(reading.value, reading.unit)
+  (reading.unit == limits.unit
+      or (size_of(reading.unit) is not none and size_of(limits.unit) is not none))
+    and (if limits.lower is some(limit) { size >= amount(limit.value, limits.unit) })
+    and (if limits.upper is some(limit) { size <= amount(limit.value, limits.unit) })
+    and (if limits.ends_at_zero { size >= 0 })
+}
+
+spec fn is_on_drawing(tolerance: Tolerance, value: Measure, unit: Unit) -> Bool {
+  size = amount(value, unit)
+  (if tolerance.lower is some(lower) { size >= amount(lower, tolerance.unit) })
+    and (if tolerance.upper is some(upper) { size <= amount(upper, tolerance.unit) })
+    and (if tolerance.ends_at_zero { size >= 0 })
+}
+
+// A number that can be compared with any other of the same unit, or for a length, of any length.
+spec fn amount(value: Measure, unit: Unit) -> Int { value.units * (size_of(unit) else 1) }
 
 // A unit's size in nanometers. An inch is defined as 25.4 mm, and a thou as a thousandth of that.
 spec fn size_of(unit: Unit) -> Int? {
