@@ -211,8 +211,10 @@ spec fn line_for(limit: Limit, side: [u8], unit: Unit) -> [u8] {
     + mark_for(limit)
 }
 
-spec fn mark_for(limit: Limit) -> [u8] {
-  if limit.is_characterization { " [CHARACTERIZATION ONLY]" } else { "" }
+spec fn mark_for(limit: Limit) -> [u8] { mark_if(limit.is_characterization) }
+
+spec fn mark_if(is_flagged: Bool) -> [u8] {
+  if is_flagged { " [CHARACTERIZATION ONLY]" } else { "" }
 }
 
 // The CSV's header, and then a row for each limit that ends with its flag.
@@ -226,4 +228,10 @@ spec fn Limits.expected_cells(self) -> [[[u8]]] {
 spec fn cells_for(limit: Limit, side: [u8], unit: Unit) -> [[u8]] {
   mode: [u8] = if limit.is_characterization { "characterization" } else { "production" }
   [side, shortest(limit.value), shortest(limit.spec_limit), shortest(limit.band), unit.text(), mode]
+}
+
+// Whether a CSV reader found these cells, once any ' against formulas is taken off.
+spec fn reads_as(found: [Text], cells: [[u8]]) -> Bool {
+  found.size == cells.size
+    and every column in 0..cells.size { csv.unescape_formula(found[column]) == cells[column] }
 }

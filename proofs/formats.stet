@@ -22,3 +22,14 @@ proof fn name_has_no_line_break(name: UnitName) {
     prove utf8_chars(name)[utf8_chars(name[..at]).size] == '\n'
   }
 }
+
+proof fn joined_lines(lines: [[u8]]) {
+  require lines.size > 0, every line in lines { not line.has('\n') }
+
+  claim lines.join("\n").parts('\n') == lines
+
+  last = lines[lines.size - 1]
+  before = lines[..lines.size - 1]
+  parts_join(before.join("\n"), '\n', last)
+  if before.size > 0 { joined_lines(before) }
+}
