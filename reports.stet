@@ -47,7 +47,7 @@ pub Limits is Shown {
       two_lines(lower.line(:lower, @unit), upper.line(:upper, @unit))
     }
 
-    @lines().join("\n")
+    @sides().map(((side, limit)) => limit.line(side, @unit)).join("\n")
   }
 }
 
@@ -153,8 +153,6 @@ fn Limits.sides(self) -> List<(Side, Limit)> {
   if @upper is some(limit) { sides.push((:upper, limit)) }
   sides
 }
-
-fn Limits.lines(self) -> List<Text> { @sides().map(((side, limit)) => limit.line(side, @unit)) }
 
 fn Limit.line(self, side: Side, unit: Unit) -> Text {
   claim result == line_for(self, side.name, unit)
