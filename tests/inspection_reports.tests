@@ -1,6 +1,6 @@
 // The record of an inspection, with only the names that an importer sees.
 import csv
-import guardband { Reading }
+import guardband { Measure, Name, Reading, Serial }
 import json
 import ./shaft { good_readings }
 
@@ -87,4 +87,32 @@ test "a negative reading is a number in the CSV, with no guard against formulas"
     shaft.plan().inspect("SN-1", [Reading { name: "flatness", value: -0.001, unit: :mm }])
   expect csv.rows(inspection.to_csv(), ',')[2]
     == ["SN-1", "flatness", "-0.001", "mm", "reject", "production", "reject"]
+}
+
+test "readings that are just alike each have their own line" {
+  again = Reading { name: "a", value: 10, unit: :mm }
+  expect "{shaft.plan_named(["a"]).inspect("1", [again, again])}"
+    == "part 1: accept\na: 10 mm accept\na: 10 mm accept"
+}
+
+test "every report gives back each reading, whatever the name and the serial" (
+  name: Name,
+  serial: Serial,
+  values: List<Measure>,
+) {
+  if values.is_empty() { return }
+  readings = values.map(value => Reading { name, value, unit: :thou })
+  inspection = shaft.plan_named([name]).inspect(serial, readings)
+  lines = "{inspection}".lines()
+  rows = csv.rows(inspection.to_csv(), ',')
+  report = json.parse(inspection.to_json())
+  expect lines.size == values.size + 1 and rows.size == values.size + 1
+
+  for at, value in values {
+    expect lines[at + 1].strip_prefix("{name}: ") is some(rest)
+      and Measure.read(rest.cut(' ').0) == value
+    expect rows[at + 1][..2].map(cell => csv.unescape_formula(cell)) == [serial, name]
+    expect Measure.read(rows[at + 1][2]) == value
+    expect report.root().item(at).at("reading").decode<Measure>() == value
+  }
 }
