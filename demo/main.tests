@@ -21,5 +21,14 @@ test "only the gauge study's limits are marked" {
     upper limit 10.054 mm (spec 10.05, band -0.004) [CHARACTERIZATION ONLY]
     A reading of 10.052: accept_for_characterization
 
+    For a whole part:
+    diameter: lower limit 9.959 mm (spec 9.95, band 0.009)
+    diameter: upper limit 10.041 mm (spec 10.05, band 0.009)
+    flatness: upper limit 0.042 mm (spec 0.05, band 0.008)
+
+    part SN-1: hold
+    diameter: 10.045 mm hold
+    flatness: 12 um accept
+
     """
 }
