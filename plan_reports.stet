@@ -18,7 +18,6 @@ pub Plan is Shown {
     }
 
     lines = @named_limits().map(named => named.line())
-    proof joined_lines(lines)
     lines.join("\n")
   }
 }

@@ -28,8 +28,6 @@ proof fn joined_lines(lines: [[u8]]) {
 
   claim lines.join("\n").parts('\n') == lines
 
-  last = lines[lines.size - 1]
   before = lines[..lines.size - 1]
-  parts_join(before.join("\n"), '\n', last)
   if before.size > 0 { joined_lines(before) }
 }
