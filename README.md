@@ -1,5 +1,5 @@
 # guardband
-A Stet package that turns a drawing's spec limits into the accept limits that operators use at the gauge. It moves each limit inward by a band that allows for measurement uncertainty, and refuses if that leaves no window. One marked call widens limits instead, for gauge characterization, and a program can forbid it.
+A Stet package that turns a drawing's spec limits into the accept limits that operators use at the gauge. It moves each limit inward by a band that allows for measurement uncertainty, and refuses if that leaves no window. One marked call widens limits instead, for gauge characterization, and a program can forbid it. A plan gathers the limits for a whole part, and an inspection says whether that part ships.
 
 Add it to your program with `stet add DIR quality/guardband`, where DIR is this folder. It needs no grants.
 
@@ -37,6 +37,8 @@ Numbers are exact decimals with nine places, up to about ±9.2 billion, except t
 | A fraction | `Fraction.of(try Ratio.read(text))` |
 | A risk | `Risk.of(try Probability.read(text))` |
 | A unit's name | `UnitName.of(text)` |
+| A characteristic's name | `Name.of(text)` |
+| A part's serial | `Serial.of(text)` |
 
 ## What you get
 `Limits` has a `unit`, and a `lower` and an `upper` wherever the tolerance did, and it keeps the tolerance's `ends_at_zero`. Each limit has a `value`, its `spec_limit`, its `band` and the flag `is_characterization`.
@@ -78,6 +80,52 @@ limits
 ```
 A block with a path, such as `limits src/main.stet`, covers only the programs there. If your project has such blocks, add the line to each one, and give every program that needs the ban a block.
 
+## Inspecting a whole part
+A `Plan` lists a part's characteristics in order. Each has a name, and limits from either call, however they were rounded or converted.
+```stet
+plan = Plan.new([
+  Characteristic { name: "diameter", limits },
+  Characteristic { name: "flatness", limits: guardband.tighten(flatness, micrometer, :fraction(1)) },
+])
+
+inspection = plan.inspect("SN-1", [
+  Reading { name: "diameter", value: 10.045, unit: :mm },
+  Reading { name: "flatness", value: 12, unit: :um },
+])
+
+Console.print("{inspection}")
+```
+```text
+part SN-1: hold
+diameter: 10.045 mm hold
+flatness: 12 um accept
+```
+Names and serials can't be empty or hold control characters, and names match exactly. Readings may come in any order, and a characteristic may have several, or none. A length may be in any unit of length, and is compared exactly, however large it is.
+
+| Finding | When |
+|-|-|
+| `:accept`, `:accept_for_characterization` | The limits pass the reading, as in `judge`. |
+| `:hold` | They don't, but it's inside or at the limits as they were drawn, so a better gauge might pass it. |
+| `:reject` | Any other reading, including one that's below an end at zero. |
+| `:missing` | The characteristic has no reading. |
+
+The part's verdict is the first of these that applies. Ship only on `:accept`.
+1. `:reject`, if any finding is.
+2. `:incomplete`, if any is `:missing`.
+3. `:hold`, if any finding is.
+4. `:accept_for_characterization`, if any of the plan's limits are flagged.
+5. `:accept`.
+
+An `Inspection` has a `serial`, a `verdict` and `entries`, which you can read but not change. Each `Entry` has a `name`, a `reading` (none if it's missing), a `unit`, a `finding` and the flag `is_characterization`. They're in the plan's order, and a characteristic's readings are in the order given, with the value and unit that they came in.
+
+| Call | What it does |
+|-|-|
+| `Plan.new(characteristics)` | Fails with a `PlanRefusal`: `:empty_plan`, or `:duplicate_name(name)` for the first name to appear a second time. |
+| `"{plan}"`, `plan.to_json()`, `plan.to_csv()` | Write each limit's usual line, object or row, with its name first. |
+| `plan.inspect(serial, readings)` | Fails with an `InspectionRefusal` for the first bad reading: `:unknown_name(name)`, or `:wrong_unit(name)` if its unit isn't that of its limits and either isn't a length. |
+| `"{inspection}"` | Writes the verdict, and then a line for each finding. A flagged characteristic's lines have the mark, and so does the first line if `inspection.is_characterization()`, which says that some of the plan's limits are flagged. |
+| `inspection.to_json()`, `inspection.to_csv()` | Write an object or a row for each finding, with `part`, `name`, `reading`, `unit`, `finding`, `mode` and `verdict`. A missing reading is null or an empty cell, with the limits' unit. |
+
 ## What's proved
 **Limits**
 - `tighten` never puts a limit outside the spec, under either rule, and never flags one. Its limits reject every reading that's off the drawing.
@@ -101,13 +149,25 @@ A block with a path, such as `limits src/main.stet`, covers only the programs th
 **Reports**
 - The text report has just one line for each limit, with its side, numbers and unit. Each line ends with the mark just if the limit is flagged, and so does a limit that's printed alone.
 - JSON and CSV read back as just one row for each limit, with its side, numbers, unit and mode. For CSV, that's once any `'` that guards against a formula is taken off.
+- A plan's three reports show each of its limits just once, in order, in the same way and with its name first.
+- An inspection's three reports show each finding just once, in order, with its name, reading, unit and flag, and give the serial and the verdict. A finding's line ends with the mark just if its limits are flagged, and the first line just if any of the plan's are. No name, serial or unit can change that.
 - These proofs stop at how a unit's name is spelled, and at how text and CSV spell a number.
+
+**Plans and inspections**
+- A plan keeps the characteristics that it's given, in order. It's refused just if it's empty or repeats a name, and the name at fault is the first to appear a second time.
+- An inspection is refused just if a reading has an unknown name or a wrong unit, and then for the first such reading.
+- A part gets a plain `:accept` just if every characteristic was measured, and every reading passed limits that aren't flagged.
+- Every reading has just one finding, even if several are alike, and it's flagged just if its limits are. Findings and verdicts follow the rules above, with lengths compared exactly.
+- In the limits' own unit, an inspection passes just the readings that `judge` does.
+- Tightened limits that were then converted and rounded give `:reject` to just the readings that are off the drawing, whatever unit of length each is in.
 
 No call panics. Passing a value that its type rules out, such as a negative uncertainty or a unit's name with a line break, is caught in your code: when it builds if it's a literal, and otherwise by a check at run time, which panics.
 
 ## What's only tested
 - That the floating-point risk is near enough to the true one, so that a band is never too narrow. Also that the risk falls as the band grows, so that the search misses no better band. Bands are compared with 60-digit values, some to the twelfth digit of the risk, and with a numerical integral for generated gauges.
-- The spelling of units, of numbers in text and CSV, and of JSON's keys and words.
+- The spelling of units, of numbers in text and CSV, and of JSON's keys and words, and the order of those keys.
 - That typed numbers are read exactly, and bad ones give none.
-- That a unit's name can't run as a formula in the CSV.
-- That an importing program can forbid the marked call, and can't forge a limit or change any of its fields. The compiler enforces those, and test/importer.sh tries them.
+- That a name, a serial or a unit's name can't run as a formula in the CSV.
+- The words of a refusal, and that they include the name at fault.
+- That a part with 10,000 characteristics and 100,000 readings is inspected and reported within 10 seconds. test/large_part.stet takes well under one.
+- That an importing program can forbid the marked call, and can't forge a limit, a plan or an inspection, or change any of their fields. The compiler enforces those, and test/importer.sh tries them.
