@@ -1,7 +1,7 @@
 # Notes
 
 ## Open questions about the spec
-- **Should the CSV protect a serial or a name that looks like a number or a date?** A spreadsheet may show the serial `007` as 7, and `3-4` as a date. A `'` in front would stop that, but would be part of the cell for any other reader. We kept to the rules that the CSV already had, which only guard against formulas, so the file has the serial as it was given.
+None.
 
 ## Rules that must always hold
 1. Without the marked call, no accept limit is outside my spec limits, however it's converted or rounded.
@@ -13,6 +13,8 @@
 7. No widened limit is further outside the drawing than my gauge's uncertainty.
 8. A part gets a plain `accept` only if every characteristic was measured, and every reading passed limits that aren't flagged.
 9. Every reading that I give appears just once in each report of its inspection, flagged if its limits are.
+10. A gauge with no unit, or with the tolerance's own, has its uncertainty taken just as I gave it, in the tolerance's unit.
+11. An uncertainty of the same size gives the same limits, or the same refusal, whichever unit of length I give it in.
 
 ## Other rules that a user would notice
 The owner has settled these:
@@ -30,16 +32,21 @@ The owner has settled these:
 - A reading that its limits don't pass is `hold` if it's inside or at the limits as they were drawn, and otherwise `reject`. A characteristic with no reading is `missing`.
 - A part's verdict is the first that applies of `reject`, `incomplete`, `hold`, `accept_for_characterization` and `accept`.
 - An inspection's reports go in the plan's order, and then in the order of the readings. The text's first line has the mark if any of the plan's limits are flagged, whatever the verdict.
+- A gauge may have a unit of its own. An uncertainty in another unit of length is converted to the tolerance's, for both rules and for the marked call. Limits and bands stay in the tolerance's unit, and the coverage factor has none.
+- If the gauge's unit isn't the tolerance's and either isn't a length, the call is `:not_a_length`, even if the uncertainty or the fraction is zero. A tolerance that makes no sense, or a fraction above 1 for widening, is refused for that first.
+- A serial or a name such as `007` or `3-4` goes into the CSV as it's given, with no `'`. README.md warns that a spreadsheet may show it as a number or a date.
 
 These are our choices:
 - A tolerance that ends at zero and has a lower limit is `:spec_out_of_order`, even if that limit is 0 or there's no upper one.
 - Limits that end at zero are unequal to those that don't, though their reports are the same.
 - A tolerance whose two limits are equal is refused as out of order, even by the marked call. So is converting widened limits to a unit in which their spec limits would meet or cross.
 - An uncertainty of zero, or a fraction of zero, gives the spec limits themselves.
+- Converting an uncertainty doesn't round it. Only the band is rounded, once: up when tightening, and down when widening. So 8 µm with a fraction of 3 gives a band of 0.000944882 inches, just as 24 µm with a fraction of 1 does.
+- An uncertainty that's too large to write in the tolerance's unit isn't refused for that. Only its band and the limits have to fit.
 - A limit from the marked call stays flagged even if it didn't move, or rounding took it back inside the spec.
 - Converting units rounds the drawing's spec limits inward too, so the band that's shown can be up to 0.000000001 less than the limit's distance from the drawing's. A widened band can thus show that much beyond the uncertainty, though the limit isn't. Back in the drawing's unit, both are exact. Limits that print alike are still unequal if their drawings' limits differ beyond nine places.
 - Plans and inspections have their own types of refusal, so a program that matches every `Refusal` needs no new arms.
-- `:other("mm")` isn't a length, so a reading in it is `:wrong_unit` for limits in `:mm`, though both print alike.
+- `:other("mm")` isn't a length, so a reading in it is `:wrong_unit` for limits in `:mm`, and a gauge in it is `:not_a_length` for a tolerance in `:mm`, though both print alike.
 - Two readings that are just alike are both kept, and each has its own line.
 - Reports can't be read back, since that would be a way around a ban on the marked call, or to forge an inspection.
 - A name, a serial or a unit's name can't hold control characters, since they could hide the mark.
