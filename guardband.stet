@@ -29,6 +29,20 @@ pub type Unit = m | mm | um | inch | thou | other(UnitName)
 // A line break or a terminal's escape code in a name could hide part of a report.
 pub type UnitName = Text where not it.chars.any(c => c.is_unsafe_to_print())
 
+// How a unit is spelled in a program's own files, which couldn't hold a Gauge without this. The
+// prefix keeps `:other("mm")` apart from `:mm`.
+pub Unit is StandIn {
+  fn stand_in(self) -> Text {
+    if self is :other(name) { "other:{name}" } else { "{self}" }
+  }
+
+  fn from_stand_in(take text: Text) -> Unit? {
+    if text.strip_prefix("other:") is some(name) { return :other(try UnitName.of(name)) }
+    lengths: List<Unit> = [:m, :mm, :um, :inch, :thou]
+    lengths.first_where(unit => "{unit}" == text)
+  }
+}
+
 // The spec limits on a drawing. A one-sided tolerance leaves one of them out.
 pub data Tolerance {
   lower: Measure? = none,
@@ -39,7 +53,7 @@ pub data Tolerance {
   ends_at_zero: Bool = false,
 }
 
-// An expanded uncertainty, in the tolerance's unit.
+// An expanded uncertainty, in the gauge's unit.
 pub type Uncertainty = Measure where it >= 0
 
 // The Decimals beneath CoverageFactor, Fraction and Risk. A type with a range has no `read`, so a
@@ -51,7 +65,12 @@ pub type Probability = Decimal(18)
 // The k on a calibration certificate: the expanded uncertainty is k standard deviations.
 pub type CoverageFactor = Factor where it > 0
 
-pub data Gauge { uncertainty: Uncertainty, coverage_factor: CoverageFactor = 2 }
+pub data Gauge {
+  uncertainty: Uncertainty,
+  coverage_factor: CoverageFactor = 2,
+  // The uncertainty's unit, as on the certificate. With none, it's the tolerance's.
+  unit: Unit? = none,
+}
 
 // A multiple of the expanded uncertainty. It may be more than 1, except when widening.
 pub type Fraction = Ratio where it >= 0
@@ -134,9 +153,11 @@ pub fn tighten(tolerance: Tolerance, gauge: Gauge, rule: Rule) -> Limits fails R
   }
 
   check_tolerance(tolerance)
+  uncertainty = gauge.uncertainty_in(tolerance.unit)
   band: i128 = match rule {
-    :fraction(fraction) => ceil_div(i128(gauge.uncertainty.units) * fraction.units, fraction_scale)
-    :false_accept_risk(target) => band_for_risk(tolerance, gauge, target)
+    :fraction(fraction) => uncertainty.times(fraction, :ceiling)
+    :false_accept_risk(target) =>
+      band_for_risk(tolerance, uncertainty.to_float() / F64(gauge.coverage_factor), target)
   }
 
   Limits.inset(tolerance, band, is_characterization: false)
@@ -164,12 +185,31 @@ pub restricted fn widen_for_characterization(
 
   check_tolerance(tolerance)
   if fraction > 1 { fail :too_far_outside }
-  outward = (i128(gauge.uncertainty.units) * fraction.units).floor_div(fraction_scale)
+  outward = gauge.uncertainty_in(tolerance.unit).times(fraction, :floor)
   Limits.inset(tolerance, -outward, is_characterization: true)
 }
 
-fn band_for_risk(tolerance: Tolerance, gauge: Gauge, target: Risk) -> Int fails Refusal {
-  standard_deviation = F64(gauge.uncertainty.units) / F64(gauge.coverage_factor)
+// An uncertainty in a tolerance's unit, as `size / scale` of a Measure's units. Nine places may not
+// hold it, and rounding it would leave an error for the rule to multiply.
+data ExactUncertainty { size: WideUnits, scale: Nanometers }
+
+fn Gauge.uncertainty_in(self, unit: Unit) -> ExactUncertainty fails Refusal {
+  own_unit = @unit else unit
+  if not are_comparable(own_unit, unit) { fail :not_a_length }
+  ExactUncertainty { size: scaled(@uncertainty, own_unit), scale: scale_of(unit) }
+}
+
+fn ExactUncertainty.times(self, fraction: Fraction, rounding: Round) -> i128 {
+  @size.mul_div(fraction.units, @scale * fraction_scale, rounding) else never
+}
+
+// The whole part is converted by itself, so that a whole number of units gives the same float
+// whatever the scale.
+fn ExactUncertainty.to_float(self) -> F64 {
+  F64(@size.floor_div(@scale)) + F64(@size.floor_mod(@scale)) / F64(@scale)
+}
+
+fn band_for_risk(tolerance: Tolerance, standard_deviation: F64, target: Risk) -> Int fails Refusal {
   if tolerance.lower is some(lower) and tolerance.upper is some(upper) {
     width = u64((i128(upper.units) - lower.units).abs())
     risk.smallest_band(F64(target), standard_deviation, width) else fail :window_closed

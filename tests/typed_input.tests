@@ -1,7 +1,7 @@
 // A program reads what its user typed, with only the names that an importer sees.
 import guardband {
   CoverageFactor, Factor, Fraction, Gauge, Measure, Probability, Ratio, Resolution, Risk, Rule,
-  Uncertainty,
+  Uncertainty, Unit,
 }
 
 test "a typed risk, fraction or coverage factor can be read" {
@@ -10,10 +10,11 @@ test "a typed risk, fraction or coverage factor can be read" {
   expect Factor.read("1.96") is some(number) and CoverageFactor.of(number) == 1.96
 }
 
-fn read_gauge(uncertainty: Str, coverage_factor: Str) -> Gauge? {
+fn read_gauge(uncertainty: Str, coverage_factor: Str, unit: Unit? = none) -> Gauge? {
   Gauge {
     uncertainty: try Uncertainty.of(try Measure.read(uncertainty)),
     coverage_factor: try CoverageFactor.of(try Factor.read(coverage_factor)),
+    unit,
   }
 }
 
@@ -26,7 +27,7 @@ test "any gauge, rule or resolution can be typed in" (
   rule: Rule,
   resolution: Resolution,
 ) {
-  expect read_gauge("{gauge.uncertainty}", "{gauge.coverage_factor}") == gauge
+  expect read_gauge("{gauge.uncertainty}", "{gauge.coverage_factor}", gauge.unit) == gauge
   expect read_resolution("{resolution}") == resolution
   match rule {
     :fraction(fraction) => expect read_fraction("{fraction}") == fraction

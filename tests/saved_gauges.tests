@@ -1,0 +1,48 @@
+// A program may keep its gauges in files of its own, in any format.
+import bytes { Bytes }
+import codec
+import guardband { Gauge, Unit }
+import json { Json }
+
+data Instrument { gauge: Gauge }
+
+Instrument is Json, Bytes
+
+test "a gauge that was saved before gauges had units still opens" {
+  saved = Instrument { gauge: Gauge { uncertainty: 0.008 } }
+  old_json = `{"gauge":{"uncertainty":0.008000000,"coverage_factor":2.000000000}}`
+  expect json.decode<Instrument>(old_json) == saved and json.encode(saved) == old_json
+
+  old_bytes = codec.from_hex("81a9a1822c30c07f1a00127a1b00943577") else panic("it's hex")
+  expect bytes.try_decode<Instrument>(old_bytes) == saved
+}
+
+test "any gauge reads back with its unit" (gauge: Gauge) {
+  saved = Instrument { gauge }
+  expect json.decode<Instrument>(json.encode(saved)) == saved
+  expect bytes.try_decode<Instrument>(bytes.encode(saved)) == saved
+}
+
+fn read_with_unit(spelling: Str) -> Instrument? {
+  json.try_decode<Instrument>(`{"gauge":{"uncertainty":8,"unit":` + json.quote(spelling) + "}}")
+}
+
+test "each unit is saved under its own name" {
+  (unit, spelling): (Unit, Str) = each(
+    (:m, "m"),
+    (:mm, "mm"),
+    (:um, "um"),
+    (:inch, "in"),
+    (:thou, "thou"),
+    (:other("N·m"), "other:N·m"),
+    (:other("mm"), "other:mm"),
+  )
+
+  saved = Instrument { gauge: Gauge { uncertainty: 8, unit } }
+  expect json.encode(saved).ends_with(`"unit":"` + spelling + `"}}`)
+  expect read_with_unit(spelling) == saved
+}
+
+test "a saved unit that's misspelled is refused, and not taken for the tolerance's" {
+  expect read_with_unit(each("", "microns", "MM", "other:mm\n")) is none
+}
