@@ -123,9 +123,13 @@ pub fn tighten(tolerance: Tolerance, gauge: Gauge, rule: Rule) -> Limits fails R
     result.is_for(tolerance) and not result.is_characterization()
   }
 
+  spec is_usable = gauge.suits(tolerance) and has_room(tolerance, 0)
+
   // A fraction's band is exact, and is refused only if it leaves no window or doesn't fit.
-  claim if rule is :fraction(fraction) {
-    spec band = (gauge.uncertainty.units * fraction.units).ceil_div(1_000_000_000)
+  claim if rule is :fraction(fraction) and gauge.suits(tolerance) {
+    spec band = (gauge.size_for(tolerance) * fraction.units).ceil_div(
+      scale_of(tolerance.unit) * 1_000_000_000
+    )
     succeeds == has_room(tolerance, band) and if succeeds { result.has_bands_of(band) }
   }
 
@@ -138,7 +142,7 @@ pub fn tighten(tolerance: Tolerance, gauge: Gauge, rule: Rule) -> Limits fails R
   }
 
   // A target risk is refused only if a band that takes all the room there is still isn't safe.
-  claim if fails and rule is :false_accept_risk(target) and has_room(tolerance, 0) {
+  claim if fails and rule is :false_accept_risk(target) and is_usable {
     any band in 0..=widest_band(tolerance) {
       not has_room(tolerance, band + 1) and not is_safe(tolerance, gauge, band, target)
     }
@@ -147,7 +151,8 @@ pub fn tighten(tolerance: Tolerance, gauge: Gauge, rule: Rule) -> Limits fails R
   // A refusal names its cause. Between two ends, any band that's too wide closes the window.
   claim (fails :no_spec_limit) == (tolerance.lower is none and tolerance.upper is none)
   claim (fails :spec_out_of_order) == is_out_of_order(tolerance)
-  claim if fails and has_room(tolerance, 0) {
+  claim (fails :not_a_length) == (has_room(tolerance, 0) and not gauge.suits(tolerance))
+  claim if fails and is_usable {
     spec has_two_ends = width_of(tolerance) is not none or tolerance.ends_at_zero
     if has_two_ends { fails :window_closed } else { fails :out_of_range }
   }
@@ -173,15 +178,18 @@ pub restricted fn widen_for_characterization(
 ) -> Limits fails Refusal uses nothing {
   weakens "Parts that are outside their spec limits will be accepted."
 
-  spec distance = (gauge.uncertainty.units * fraction.units).floor_div(1_000_000_000)
+  spec distance =
+    (gauge.size_for(tolerance) * fraction.units).floor_div(scale_of(tolerance.unit) * 1_000_000_000)
 
-  claim succeeds == (fraction <= 1 and has_room(tolerance, -distance))
+  claim succeeds == (fraction <= 1 and gauge.suits(tolerance) and has_room(tolerance, -distance))
   claim if succeeds { result.is_for(tolerance) and result.has_bands_of(-distance) }
   claim if succeeds { result.is_characterization() }
   claim (fails :no_spec_limit) == (tolerance.lower is none and tolerance.upper is none)
   claim (fails :spec_out_of_order) == is_out_of_order(tolerance)
   claim (fails :too_far_outside) == (fraction > 1 and has_room(tolerance, 0))
-  claim if fails and fraction <= 1 and has_room(tolerance, 0) { fails :out_of_range }
+  claim if fails and fraction <= 1 and has_room(tolerance, 0) {
+    if gauge.suits(tolerance) { fails :out_of_range } else { fails :not_a_length }
+  }
 
   check_tolerance(tolerance)
   if fraction > 1 { fail :too_far_outside }
@@ -191,7 +199,7 @@ pub restricted fn widen_for_characterization(
 
 // An uncertainty in a tolerance's unit, as `size / scale` of a Measure's units. Nine places may not
 // hold it, and rounding it would leave an error for the rule to multiply.
-data ExactUncertainty { size: WideUnits, scale: Nanometers }
+data ExactUncertainty { size: i128, scale: Nanometers } where 0 <= size <= 1 << 93
 
 fn Gauge.uncertainty_in(self, unit: Unit) -> ExactUncertainty fails Refusal {
   own_unit = @unit else unit
@@ -199,8 +207,12 @@ fn Gauge.uncertainty_in(self, unit: Unit) -> ExactUncertainty fails Refusal {
   ExactUncertainty { size: scaled(@uncertainty, own_unit), scale: scale_of(unit) }
 }
 
+// This divides first and then adds the remainder's share, since the whole product may not fit.
 fn ExactUncertainty.times(self, fraction: Fraction, rounding: Round) -> i128 {
-  @size.mul_div(fraction.units, @scale * fraction_scale, rounding) else never
+  divisor = @scale * fraction_scale
+  rest = (@size.floor_mod(divisor) * fraction.units).div_round(divisor, rounding) else never
+  prove 0 <= rest <= fraction.units
+  @size.floor_div(divisor) * fraction.units + rest
 }
 
 // The whole part is converted by itself, so that a whole number of units gives the same float
@@ -266,9 +278,23 @@ spec fn has_room(tolerance: Tolerance, band: Int) -> Bool {
 
 spec fn fits(units: Int) -> Bool { Int.min_value() <= units <= Int.max_value() }
 
+// Whether the gauge's uncertainty is in the tolerance's unit, or can be converted to it.
+spec fn Gauge.suits(self, tolerance: Tolerance) -> Bool {
+  unit = @unit else return true
+  unit == tolerance.unit or (unit is not :other(_) and tolerance.unit is not :other(_))
+}
+
+// The uncertainty's units, times the `scale_of` the unit that it's in.
+spec fn Gauge.size_for(self, tolerance: Tolerance) -> Int {
+  @uncertainty.units * scale_of(@unit else tolerance.unit)
+}
+
 // Whether a band of this many units meets the target, when this gauge measures to this tolerance.
 spec fn is_safe(tolerance: Tolerance, gauge: Gauge, band: Int, target: Risk) -> Bool {
-  deviation = F64(gauge.uncertainty.units) / F64(gauge.coverage_factor)
+  size = gauge.size_for(tolerance)
+  scale = scale_of(tolerance.unit)
+  uncertainty = F64(size.floor_div(scale)) + F64(size.floor_mod(scale)) / F64(scale)
+  deviation = uncertainty / F64(gauge.coverage_factor)
   risk.meets_target(band, F64(target), deviation, width_of(tolerance))
 }
 

@@ -56,11 +56,14 @@ pub proof fn widening_is_slight(
   fraction: Fraction,
   reading: Measure,
 ) {
+  spec size = amount(reading, tolerance.unit)
+  spec uncertainty = amount(gauge.uncertainty, gauge.unit else tolerance.unit)
+
   claim if guardband.widen_for_characterization(tolerance, gauge, fraction) returns limits
       and limits.judge(reading) is not :reject {
-    (if tolerance.lower is some(lower) { lower.units - reading.units <= gauge.uncertainty.units })
+    (if tolerance.lower is some(lower) { amount(lower, tolerance.unit) - size <= uncertainty })
       and (if tolerance.upper is some(upper) {
-        reading.units - upper.units <= gauge.uncertainty.units
+        size - amount(upper, tolerance.unit) <= uncertainty
       })
       and (if tolerance.ends_at_zero { reading >= 0 })
   }
