@@ -218,7 +218,9 @@ fn ExactUncertainty.times(self, fraction: Fraction, rounding: Round) -> i128 {
 // The whole part is converted by itself, so that a whole number of units gives the same float
 // whatever the scale.
 fn ExactUncertainty.to_float(self) -> F64 {
-  F64(@size.floor_div(@scale)) + F64(@size.floor_mod(@scale)) / F64(@scale)
+  whole = F64(@size.floor_div(@scale))
+  rest = @size.floor_mod(@scale)
+  if rest == 0 { whole } else { whole + F64(rest) / F64(@scale) }
 }
 
 fn band_for_risk(tolerance: Tolerance, standard_deviation: F64, target: Risk) -> Int fails Refusal {
@@ -289,13 +291,23 @@ spec fn Gauge.size_for(self, tolerance: Tolerance) -> Int {
   @uncertainty.units * scale_of(@unit else tolerance.unit)
 }
 
+// The gauge's standard deviation, as a count of units in the tolerance's unit.
+spec fn Gauge.deviation_for(self, tolerance: Tolerance) -> F64 {
+  // An uncertainty that's already in the tolerance's unit is taken as it is, to the last bit.
+  claim if (@unit else tolerance.unit) == tolerance.unit {
+    identical(result, F64(@uncertainty.units) / F64(@coverage_factor))
+  }
+
+  size = @size_for(tolerance)
+  scale = scale_of(tolerance.unit)
+  whole = F64(size.floor_div(scale))
+  rest = size.floor_mod(scale)
+  (if rest == 0 { whole } else { whole + F64(rest) / F64(scale) }) / F64(@coverage_factor)
+}
+
 // Whether a band of this many units meets the target, when this gauge measures to this tolerance.
 spec fn is_safe(tolerance: Tolerance, gauge: Gauge, band: Int, target: Risk) -> Bool {
-  size = gauge.size_for(tolerance)
-  scale = scale_of(tolerance.unit)
-  uncertainty = F64(size.floor_div(scale)) + F64(size.floor_mod(scale)) / F64(scale)
-  deviation = uncertainty / F64(gauge.coverage_factor)
-  risk.meets_target(band, F64(target), deviation, width_of(tolerance))
+  risk.meets_target(band, F64(target), gauge.deviation_for(tolerance), width_of(tolerance))
 }
 
 // The band that reaches the middle of the tolerance, or the largest one if there's no middle.

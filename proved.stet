@@ -2,8 +2,8 @@
 // see only what an importer sees, and share no spec function with the calls' own claims.
 
 import ./guardband {
-  Characteristic, Fraction, Gauge, Limits, Measure, Plan, Reading, Resolution, Rule, Serial,
-  Tolerance, Unit,
+  Characteristic, Fraction, Gauge, Limits, Measure, Plan, Reading, Refusal, Resolution, Rule,
+  Serial, Tolerance, Unit,
 }
 
 // Whatever the rule and the gauge, an operator never passes a reading that's off the drawing.
@@ -67,6 +67,70 @@ pub proof fn widening_is_slight(
       })
       and (if tolerance.ends_at_zero { reading >= 0 })
   }
+}
+
+// Whatever unit the certificate uses, a reading that passes is inside the drawing by the whole of
+// the band that was asked for.
+pub proof fn no_band_is_too_narrow(
+  tolerance: Tolerance,
+  gauge: Gauge,
+  fraction: Fraction,
+  reading: Measure,
+) {
+  spec size = amount(reading, tolerance.unit)
+  spec asked_for = amount(gauge.uncertainty, gauge.unit else tolerance.unit) * fraction.units
+
+  claim if guardband.tighten(tolerance, gauge, :fraction(fraction)) returns limits
+      and limits.judge(reading) is not :reject {
+    (if tolerance.lower is some(lower) {
+      (size - amount(lower, tolerance.unit)) * 1_000_000_000 >= asked_for
+    })
+      and (if tolerance.upper is some(upper) {
+        (amount(upper, tolerance.unit) - size) * 1_000_000_000 >= asked_for
+      })
+  }
+}
+
+// Naming the tolerance's own unit changes nothing, and a fraction's band is then a plain product.
+pub proof fn own_unit_changes_nothing(
+  tolerance: Tolerance,
+  gauge: Gauge,
+  rule: Rule,
+  fraction: Fraction,
+) {
+  require gauge.unit is none
+
+  spec named = Gauge { ..gauge, unit: tolerance.unit }
+  spec product = gauge.uncertainty.units * fraction.units
+
+  claim tighten_with(tolerance, gauge, rule) == tighten_with(tolerance, named, rule)
+  claim widen_with(tolerance, gauge, fraction) == widen_with(tolerance, named, fraction)
+  claim if guardband.tighten(tolerance, gauge, :fraction(fraction)) returns limits {
+    (limits.lower else limits.upper)?.band.units == product.ceil_div(1_000_000_000)
+  }
+
+  claim if guardband.widen_for_characterization(tolerance, gauge, fraction) returns limits {
+    (limits.lower else limits.upper)?.band.units == -product.floor_div(1_000_000_000)
+  }
+}
+
+// An uncertainty of the same size gives the same limits or refusal in any unit of length.
+pub proof fn only_the_size_matters(
+  tolerance: Tolerance,
+  a: Gauge,
+  b: Gauge,
+  rule: Rule,
+  fraction: Fraction,
+) {
+  spec a_unit = a.unit else tolerance.unit
+  spec b_unit = b.unit else tolerance.unit
+
+  require size_of(a_unit) is not none and size_of(b_unit) is not none
+  require amount(a.uncertainty, a_unit) == amount(b.uncertainty, b_unit)
+  require a.coverage_factor == b.coverage_factor
+
+  claim tighten_with(tolerance, a, rule) == tighten_with(tolerance, b, rule)
+  claim widen_with(tolerance, a, fraction) == widen_with(tolerance, b, fraction)
 }
 
 // Converting never takes a limit further out, even by less than either unit can show. So a widened
@@ -198,6 +262,20 @@ pub proof fn only_readings_off_the_drawing_are_rejected(
       }
     }
   }
+}
+
+spec type Answer = given(Limits) | refused(Refusal)
+
+spec fn tighten_with(tolerance: Tolerance, gauge: Gauge, rule: Rule) -> Answer {
+  :given(guardband.tighten(tolerance, gauge, rule) catch refusal { return :refused(refusal) })
+}
+
+spec fn widen_with(tolerance: Tolerance, gauge: Gauge, fraction: Fraction) -> Answer {
+  limits = guardband.widen_for_characterization(tolerance, gauge, fraction) catch refusal {
+    return :refused(refusal)
+  }
+
+  :given(limits)
 }
 
 spec fn is_good(characteristic: Characteristic, readings: [Reading]) -> Bool {
