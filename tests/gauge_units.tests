@@ -1,5 +1,7 @@
 // Gauges that have a unit of their own, with only the names that an importer sees.
-import guardband { Gauge, Limits, Measure, Rule, Tolerance }
+import guardband {
+  CoverageFactor, Gauge, Limits, Measure, Risk, Rule, Tolerance, Uncertainty, Unit,
+}
 
 const shaft = Tolerance { lower: 9.95, upper: 10.05, unit: :mm }
 const pin = Tolerance { lower: 0.498, upper: 0.502, unit: :inch }
@@ -125,4 +127,35 @@ test "an uncertainty that's too large to write in the tolerance's unit is judged
   rule: Rule = each(:fraction(1), :fraction(9_000_000_000), :false_accept_risk(0.02))
   expect guardband.tighten(endless, worst, rule) fails :out_of_range
   expect guardband.tighten(Tolerance { ..endless, upper: 1 }, worst, rule) fails :window_closed
+}
+
+type ReferenceBand = (Uncertainty, Unit, Unit, CoverageFactor, Risk, Measure, Int)
+
+// `least` is the true band, worked out to 60 digits with mpmath and rounded up. `spare` is how many
+// more steps it would take to be two parts in 10^12 under the target.
+test "converting never makes a risk's band too narrow, or much too wide" {
+  (uncertainty, gauge_unit, unit, coverage_factor, target, least, spare): ReferenceBand = each(
+    (8, :um, :inch, 2, 0.02, 0.000323426, 0),
+    (0.000000001, :thou, :mm, 0.000000001, 0.02, 0.052165223, 0),
+    (0.000001, :um, :inch, 0.000000001, 0.000000000000000001, 0.344775211, 0),
+    (1_000_000, :mm, :inch, 1.96, 0.000001, 95_480.963940682, 8),
+    (9_000_000_000, :um, :thou, 2.576, 0.000000000000000001, 1_204_571_776.101641372, 31019),
+    (7_000_000.000000001, :thou, :m, 3, 0.3, 31.079470387, 0),
+  )
+
+  gauge = Gauge { uncertainty, coverage_factor, unit: gauge_unit }
+  limits = guardband.tighten(Tolerance { lower: 0, unit }, gauge, :false_accept_risk(target))
+  expect limits.lower is some(limit) and least <= limit.band <= least + Measure.units(spare)
+}
+
+test "the same size gives the same risk's band in every unit" (steps: u16, target: Risk) {
+  // Each step is 127 nm, which every unit holds exactly.
+  (unit, units_per_step): (Unit?, Int) =
+    each((:m, 127), (:mm, 127_000), (:um, 127_000_000), (:inch, 5000), (:thou, 5_000_000))
+  gauge = Gauge { uncertainty: Measure.units(Int(steps) * units_per_step), unit }
+  in_inches = Gauge { uncertainty: Measure.units(Int(steps) * 5000) }
+
+  bore = Tolerance { lower: 1, upper: 5, unit: :inch }
+  rule = Rule.false_accept_risk(target)
+  expect guardband.tighten(bore, gauge, rule) == guardband.tighten(bore, in_inches, rule)
 }
