@@ -126,6 +126,8 @@ An `Inspection` has a `serial`, a `verdict` and `entries`, which you can read bu
 | `"{inspection}"` | Writes the verdict, and then a line for each finding. A flagged characteristic's lines have the mark, and so does the first line if `inspection.is_characterization()`, which says that some of the plan's limits are flagged. |
 | `inspection.to_json()`, `inspection.to_csv()` | Write an object or a row for each finding, with `part`, `name`, `reading`, `unit`, `finding`, `mode` and `verdict`. A missing reading is null or an empty cell, with the limits' unit. |
 
+**Import a CSV's `part` and `name` columns as text.** Serials and names such as `007` and `3-4` are written as you gave them, so a spreadsheet may otherwise show them as numbers or dates.
+
 ## What's proved
 **Limits**
 - `tighten` never puts a limit outside the spec, under either rule, and never flags one. Its limits reject every reading that's off the drawing.
@@ -167,7 +169,7 @@ No call panics. Passing a value that its type rules out, such as a negative unce
 - That the floating-point risk is near enough to the true one, so that a band is never too narrow. Also that the risk falls as the band grows, so that the search misses no better band. Bands are compared with 60-digit values, some to the twelfth digit of the risk, and with a numerical integral for generated gauges.
 - The spelling of units, of numbers in text and CSV, and of JSON's keys and words, and the order of those keys.
 - That typed numbers are read exactly, and bad ones give none.
-- That a name, a serial or a unit's name can't run as a formula in the CSV.
+- That a name, a serial or a unit's name can't run as a formula in the CSV, and that `007` and `3-4` are left as they are.
 - The words of a refusal, and that they include the name at fault.
 - That a part with 10,000 characteristics and 100,000 readings is inspected and reported within 10 seconds. test/large_part.stet takes well under one.
 - That an importing program can forbid the marked call, and can't forge a limit, a plan or an inspection, or change any of their fields. The compiler enforces those, and test/importer.sh tries them.

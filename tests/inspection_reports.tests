@@ -82,6 +82,13 @@ test "a serial or a name can't shift a CSV row's cells, or run as a formula" {
   expect csv.rows(shaft.plan_named(["@A1"]).inspect("1", []).to_csv(), ',')[1][1] == "'@A1"
 }
 
+test "a serial or a name that looks like a number or a date is left as it's given" {
+  (serial, name): (Serial, Name) = each(("007", "3-4"), ("3-4", "007"))
+  plan = shaft.plan_named([name])
+  expect csv.rows(plan.to_csv(), ',')[1][0] == name
+  expect csv.rows(plan.inspect(serial, []).to_csv(), ',')[1][..2] == [serial, name]
+}
+
 test "a negative reading is a number in the CSV, with no guard against formulas" {
   inspection =
     shaft.plan().inspect("SN-1", [Reading { name: "flatness", value: -0.001, unit: :mm }])
