@@ -8,7 +8,7 @@ import quality/guardband { Gauge, Tolerance }
 
 fn main() {
   shaft = Tolerance { lower: 9.95, upper: 10.05, unit: :mm }
-  micrometer = Gauge { uncertainty: 0.008 }
+  micrometer = Gauge { uncertainty: 8, unit: :um }
   limits = guardband.tighten(shaft, micrometer, :false_accept_risk(0.02)).rounded_to(0.001)
   Console.print("{limits}")
 }
@@ -21,7 +21,7 @@ demo/main.stet shows more.
 
 ## What you give it
 - **A `Tolerance`** has a lower limit, an upper limit or both. Its unit is `:m`, `:mm`, `:um`, `:inch`, `:thou` or another, such as `:other("N·m")`. It can end at zero in place of a lower limit, as described below.
-- **A `Gauge`** has an expanded uncertainty, **in the tolerance's unit**, and a `coverage_factor`, which is 2 unless you set it.
+- **A `Gauge`** has an expanded uncertainty and its `unit`, as on the calibration certificate, and a `coverage_factor`, which is 2 unless you set it. **If you leave the unit out, the uncertainty is in the tolerance's unit.**
 - **A rule** is one of these:
   - `:fraction(r)` makes each band r times the uncertainty.
   - `:false_accept_risk(p)` makes each band just wide enough that a part which reads at the accept limit has at most a chance p of being out of spec, on either side. That's the specific risk of JCGM 106, with normally distributed errors. p is above 0 and below 0.5, so 2% is 0.02.
@@ -51,6 +51,12 @@ Numbers are exact decimals with nine places, up to about ±9.2 billion, except t
 | `"{limits}"`, `limits.to_json()`, `limits.to_csv()` | Write a line, an object or a row for each limit. |
 
 A call that can't give limits fails with a `Refusal`: `:window_closed`, `:no_spec_limit`, `:spec_out_of_order`, `:out_of_range`, `:not_a_length` or `:too_far_outside`.
+
+## A gauge's unit
+A gauge's unit is one of the same units as a tolerance's, so one gauge serves drawings in mm and in inches. Limits and bands come out in the tolerance's unit.
+- Between lengths, the uncertainty is converted for both rules and for the marked call. It isn't rounded on the way, so only the band is. The coverage factor has no unit.
+- If the two units differ and either isn't a length, the call is refused as `:not_a_length`, even if the uncertainty or the fraction is zero. A tolerance that makes no sense, or a fraction above 1 for widening, is refused for that first.
+- If your program saves a `Gauge` in a type of its own, the unit is written as `m`, `mm`, `um`, `in` or `thou`, or with a prefix as in `other:N·m`. JSON or bytes with no unit read as a gauge with none. For a CSV with no `unit` column, give `csv.decode` the option `allow_missing: ["unit"]`.
 
 ## A tolerance that ends at zero
 Flatness, runout and roughness can't be below zero. Say so, and a gauge that's too poor for the job gets a refusal, and not a negative limit that scraps every part. Don't give `lower: 0`, since that side would get a band and reject the best parts.
@@ -137,9 +143,12 @@ An `Inspection` has a `serial`, a `verdict` and `entries`, which you can read bu
 - `judge` rejects just the readings that are outside the limits or below an end at zero, and never gives a plain `:accept` to a reading that's out of spec or is judged by flagged limits.
 
 **Bands**
-- A fraction's band is exact, rounded up to nine places, or down when widening. It's refused just when the tolerance makes no sense, the window would close, a number wouldn't fit or a fraction for widening is above 1.
-- At a target risk's band, the risk that's worked out from your gauge's uncertainty and coverage factor is at least one part in 10^12 under the target. At a band that's 0.000000001 narrower, it isn't. For a tolerance that makes sense, the rule is refused only if a band that uses up all the room, or goes past an end at zero, still misses that aim. This proof stops at the risk as floating point gives it, and doesn't say how near that is to the true one.
+- A fraction's band is exact, rounded up to nine places, or down when widening. It's refused just when the tolerance makes no sense, the gauge's unit can't be converted, the window would close, a number wouldn't fit or a fraction for widening is above 1.
+- At a target risk's band, the risk that's worked out from your gauge's uncertainty and coverage factor is at least one part in 10^12 under the target. At a band that's 0.000000001 narrower, it isn't. For a tolerance that makes sense and a gauge whose unit suits it, the rule is refused only if a band that uses up all the room, or goes past an end at zero, still misses that aim. This proof stops at the converted uncertainty and the risk as floating point gives them, and doesn't say how near those are to the true ones.
 - Under either rule, an end at zero doesn't change the upper limit, and causes a refusal only if that limit wouldn't be above zero.
+- A gauge with no unit gives the same limits or refusal as one in the tolerance's unit, and its uncertainty is taken just as it's given.
+- An uncertainty of the same size gives the same limits or refusal in any unit of length, under either rule and from the marked call.
+- Whatever the gauge's unit, a reading that passes a fraction's tightened limits is inside the drawing by at least that fraction of the uncertainty.
 - Each call gives the `Refusal` that names its cause.
 
 **Conversions**
@@ -166,9 +175,10 @@ An `Inspection` has a `serial`, a `verdict` and `entries`, which you can read bu
 No call panics. Passing a value that its type rules out, such as a negative uncertainty or a unit's name with a line break, is caught in your code: when it builds if it's a literal, and otherwise by a check at run time, which panics.
 
 ## What's only tested
-- That the floating-point risk is near enough to the true one, so that a band is never too narrow. Also that the risk falls as the band grows, so that the search misses no better band. Bands are compared with 60-digit values, some to the twelfth digit of the risk, and with a numerical integral for generated gauges.
+- That the floating-point risk is near enough to the true one, so that a band is never too narrow. Also that the risk falls as the band grows, so that the search misses no better band. Bands are compared with 60-digit values, some to the twelfth digit of the risk and some for a converted uncertainty, and with a numerical integral for generated gauges.
 - The spelling of units, of numbers in text and CSV, and of JSON's keys and words, and the order of those keys.
 - That typed numbers are read exactly, and bad ones give none.
+- That a gauge which a program saves as JSON or bytes reads back, even one that was saved before gauges had units.
 - That a name, a serial or a unit's name can't run as a formula in the CSV, and that `007` and `3-4` are left as they are.
 - The words of a refusal, and that they include the name at fault.
 - That a part with 10,000 characteristics and 100,000 readings is inspected and reported within 10 seconds. test/large_part.stet takes well under one.

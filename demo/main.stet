@@ -4,7 +4,7 @@ import guardband { Characteristic, Gauge, Plan, Reading, Tolerance }
 
 fn main() {
   shaft = Tolerance { lower: 9.95, upper: 10.05, unit: :mm }
-  micrometer = Gauge { uncertainty: 0.008 }
+  micrometer = Gauge { uncertainty: 8, unit: :um }
 
   limits = guardband.tighten(shaft, micrometer, :false_accept_risk(0.02)).rounded_to(0.001)
   Console.print("For a 2% false-accept risk:\n{limits}")
