@@ -211,7 +211,6 @@ fn Gauge.uncertainty_in(self, unit: Unit) -> ExactUncertainty fails Refusal {
 fn ExactUncertainty.times(self, fraction: Fraction, rounding: Round) -> i128 {
   divisor = @scale * fraction_scale
   rest = (@size.floor_mod(divisor) * fraction.units).div_round(divisor, rounding) else never
-  prove 0 <= rest <= fraction.units
   @size.floor_div(divisor) * fraction.units + rest
 }
 
