@@ -159,13 +159,14 @@ pub fn tighten(tolerance: Tolerance, gauge: Gauge, rule: Rule) -> Limits fails R
 
   check_tolerance(tolerance)
   uncertainty = gauge.uncertainty_in(tolerance.unit)
-  band: i128 = match rule {
+  band: i128? = match rule {
     :fraction(fraction) => uncertainty.times(fraction, :ceiling)
     :false_accept_risk(target) =>
       band_for_risk(tolerance, uncertainty.to_float() / F64(gauge.coverage_factor), target)
   }
 
-  Limits.inset(tolerance, band, is_characterization: false)
+  inward = band else fail refusal_for_no_band(tolerance)
+  Limits.inset(tolerance, inward, is_characterization: false)
 }
 
 // Returns limits that are OUTSIDE the tolerance, by at most `fraction` of the uncertainty, for
@@ -193,13 +194,13 @@ pub restricted fn widen_for_characterization(
 
   check_tolerance(tolerance)
   if fraction > 1 { fail :too_far_outside }
-  outward = gauge.uncertainty_in(tolerance.unit).times(fraction, :floor)
-  Limits.inset(tolerance, -outward, is_characterization: true)
+  outward = gauge.uncertainty_in(tolerance.unit).times(fraction, :floor) else fail :out_of_range
+  Limits.inset(tolerance, -i128(outward), is_characterization: true)
 }
 
 // An uncertainty in a tolerance's unit, as `size / scale` of a Measure's units. Nine places may not
 // hold it, and rounding it would leave an error for the rule to multiply.
-data ExactUncertainty { size: i128, scale: Nanometers } where 0 <= size <= 1 << 93
+data ExactUncertainty { size: WideUnits, scale: Nanometers }
 
 fn Gauge.uncertainty_in(self, unit: Unit) -> ExactUncertainty fails Refusal {
   own_unit = @unit else unit
@@ -207,11 +208,9 @@ fn Gauge.uncertainty_in(self, unit: Unit) -> ExactUncertainty fails Refusal {
   ExactUncertainty { size: scaled(@uncertainty, own_unit), scale: scale_of(unit) }
 }
 
-// This divides first and then adds the remainder's share, since the whole product may not fit.
-fn ExactUncertainty.times(self, fraction: Fraction, rounding: Round) -> i128 {
-  divisor = @scale * fraction_scale
-  rest = (@size.floor_mod(divisor) * fraction.units).div_round(divisor, rounding) else never
-  @size.floor_div(divisor) * fraction.units + rest
+// Returns none if the product is too large for a band in either direction.
+fn ExactUncertainty.times(self, fraction: Fraction, rounding: Round) -> u64? {
+  u64.of(try @size.mul_div(fraction.units, @scale * fraction_scale, rounding))
 }
 
 // The whole part is converted by itself, so that a whole number of units gives the same float
@@ -222,15 +221,20 @@ fn ExactUncertainty.to_float(self) -> F64 {
   if rest == 0 { whole } else { whole + F64(rest) / F64(@scale) }
 }
 
-fn band_for_risk(tolerance: Tolerance, standard_deviation: F64, target: Risk) -> Int fails Refusal {
+fn band_for_risk(tolerance: Tolerance, standard_deviation: F64, target: Risk) -> Int? {
   if tolerance.lower is some(lower) and tolerance.upper is some(upper) {
     width = u64((i128(upper.units) - lower.units).abs())
-    risk.smallest_band(F64(target), standard_deviation, width) else fail :window_closed
+    risk.smallest_band(F64(target), standard_deviation, width)
   } else {
-    // A band that's too large for a Measure would take any upper limit past zero.
-    refusal: Refusal = if tolerance.ends_at_zero { :window_closed } else { :out_of_range }
-    risk.smallest_band(F64(target), standard_deviation, none) else fail refusal
+    risk.smallest_band(F64(target), standard_deviation, none)
   }
+}
+
+// Why there are no limits, if no band that a Measure can hold meets the rule. A larger one would
+// cross the middle of any tolerance, and take any upper limit past zero.
+fn refusal_for_no_band(tolerance: Tolerance) -> Refusal {
+  has_both_limits = tolerance.lower is not none and tolerance.upper is not none
+  if has_both_limits or tolerance.ends_at_zero { :window_closed } else { :out_of_range }
 }
 
 const fraction_scale = 1_000_000_000  // A Fraction of 1 has this many units.

@@ -76,13 +76,13 @@ pub fn Limits.judge(self, reading: Measure) -> Verdict uses nothing {
 }
 
 // A count of a Measure's smallest steps, with room for an answer that's too large to be a Measure.
-type WideUnits = i128 where -(1 << 120) <= it <= 1 << 120
+type WideUnits = i128 where -(1 << 100) <= it <= 1 << 100
 
 // A limit that hasn't been checked yet.
 data Draft { value: WideUnits, spec_limit: WideUnits, exact_spec_limit: WideUnits }
 
 fn Draft.moved(spec_limit: Measure, unit: Unit, distance: i128) -> Draft {
-  require -(1 << 119) <= distance <= 1 << 119
+  require -(1 << 99) <= distance <= 1 << 99
 
   Draft {
     value: distance + spec_limit.units,
@@ -94,7 +94,7 @@ fn Draft.moved(spec_limit: Measure, unit: Unit, distance: i128) -> Draft {
 // Moves each spec limit inward by `band` units, or outward if that's negative.
 fn Limits.inset(tolerance: Tolerance, band: i128, is_characterization: Bool) -> Limits
     fails Refusal {
-  require -(1 << 119) <= band <= 1 << 119
+  require -(1 << 99) <= band <= 1 << 99
   proved require tolerance.lower is not none or tolerance.upper is not none
   proved require if tolerance.ends_at_zero { tolerance.lower is none }
   proved require band >= 0 or is_characterization

@@ -129,6 +129,12 @@ test "an uncertainty that's too large to write in the tolerance's unit is judged
   expect guardband.tighten(Tolerance { ..endless, upper: 1 }, worst, rule) fails :window_closed
 }
 
+test "a converted band can be the most negative Measure" {
+  gauge = Gauge { uncertainty: Measure.units(1 << 62), unit: :mm }
+  limits = guardband.widen_for_characterization(Tolerance { lower: 0, unit: :um }, gauge, 0.002)
+  expect bands(limits) == (Measure.units(Int.min_value()), none)
+}
+
 type ReferenceBand = (Uncertainty, Unit, Unit, CoverageFactor, Risk, Measure, Int)
 
 // `least` is the true band, worked out to 60 digits with mpmath and rounded up. `spare` is how many
