@@ -137,32 +137,35 @@ An `Inspection` has a `serial`, a `verdict` and `entries`, which you can read bu
 ## What's proved
 **Limits**
 - `tighten` never puts a limit outside the spec, under either rule, and never flags one. Its limits reject every reading that's off the drawing.
-- Any limit that's outside its spec limit is flagged, whichever calls made it. A lower limit is always below its upper one, and so is a lower spec limit.
+- Any limit that's outside its spec limit is flagged, whichever calls made it. The lower accept limit is always below the upper one, and the same goes for the spec limits.
 - The marked call flags every limit that it returns. None is further outside the drawing than the gauge's uncertainty, and no rounding or converting takes one further out.
 - If a tolerance ends at zero, its upper accept limit and spec limit are above zero, whichever calls made them. A reading of zero passes, and one below zero never does.
-- `judge` rejects just the readings that are outside the limits or below an end at zero, and never gives a plain `:accept` to a reading that's out of spec or is judged by flagged limits.
+- `judge` takes a reading in the limits' unit, which may not be the gauge's. It rejects just those that are outside the limits or below an end at zero. It never gives a plain `:accept` if the reading is out of spec or the limits are flagged.
 
 **Bands**
 - A fraction's band is exact, rounded up to nine places, or down when widening. It's refused just when the tolerance makes no sense, the gauge's unit can't be converted, the window would close, a number wouldn't fit or a fraction for widening is above 1.
-- At a target risk's band, the risk that's worked out from your gauge's uncertainty and coverage factor is at least one part in 10^12 under the target. At a band that's 0.000000001 narrower, it isn't. For a tolerance that makes sense and a gauge whose unit suits it, the rule is refused only if a band that uses up all the room, or goes past an end at zero, still misses that aim. This proof stops at the converted uncertainty and the risk as floating point gives them, and doesn't say how near those are to the true ones.
+- For a target risk, the band meets the target, and one that's 0.000000001 narrower doesn't. That's proved for the risk as the package works it out, in floating point, with a margin of one part in 10^12. **That the true risk meets your target is only tested.**
+- If the tolerance makes sense and the gauge's unit suits it, a target risk is refused only if a band that leaves no more room still misses the target.
 - Under either rule, an end at zero doesn't change the upper limit, and causes a refusal only if that limit wouldn't be above zero.
 - A gauge with no unit gives the same limits or refusal as one in the tolerance's unit, and its uncertainty is taken just as it's given.
 - An uncertainty of the same size gives the same limits or refusal in any unit of length, under either rule and from the marked call.
-- Whatever the gauge's unit, a reading that passes a fraction's tightened limits is inside the drawing by at least that fraction of the uncertainty.
+- If you tighten by a fraction, every reading that passes is inside the drawing by at least that fraction of the uncertainty, whatever the gauge's unit.
 - Each call gives the `Refusal` that names its cause.
 
 **Conversions**
-- Rounding and converting give the nearest limit that isn't outside the old one, and keep the flag and any end at zero. They're refused just when the window would close, the spec limits would meet or cross, the upper one would reach an end at zero, a number wouldn't fit, or a change of unit isn't between lengths.
+- Rounding and converting give the nearest limit that isn't outside the old one, and keep the flag and any end at zero.
+- They're refused just when the window would close, the spec limits would meet or cross, the upper spec limit would reach an end at zero, a number wouldn't fit, or a change of unit isn't between lengths.
 - Rounding passes no reading that was rejected, and changes no verdict on one that the gauge can show.
-- Converting changes no verdict on a size that nine places hold exactly in both units, where an inch is 25.4 mm.
+- Converting changes no verdict on a size that can be written exactly, in nine places, in both units. An inch is 25.4 mm.
 - However many conversions it's been through, a `spec_limit` is the drawing's, rounded inward just once.
 
 **Reports**
+
+These proofs cover which limit or reading goes where, and its flag. That text and CSV show a number's digits correctly is only tested, and so are the names of units, and JSON's keys and words.
 - The text report has just one line for each limit, with its side, numbers and unit. Each line ends with the mark just if the limit is flagged, and so does a limit that's printed alone.
 - JSON and CSV read back as just one row for each limit, with its side, numbers, unit and mode. For CSV, that's once any `'` that guards against a formula is taken off.
 - A plan's three reports show each of its limits just once, in order, in the same way and with its name first.
 - An inspection's three reports show each finding just once, in order, with its name, reading, unit and flag, and give the serial and the verdict. A finding's line ends with the mark just if its limits are flagged, and the first line just if any of the plan's are. No name, serial or unit can change that.
-- These proofs stop at how a unit's name is spelled, and at how text and CSV spell a number.
 
 **Plans and inspections**
 - A plan keeps the characteristics that it's given, in order. It's refused just if it's empty or repeats a name, and the name at fault is the first to appear a second time.
@@ -170,13 +173,13 @@ An `Inspection` has a `serial`, a `verdict` and `entries`, which you can read bu
 - A part gets a plain `:accept` just if every characteristic was measured, and every reading passed limits that aren't flagged.
 - Every reading has just one finding, even if several are alike, and it's flagged just if its limits are. Findings and verdicts follow the rules above, with lengths compared exactly.
 - In the limits' own unit, an inspection passes just the readings that `judge` does.
-- Tightened limits that were then converted and rounded give `:reject` to just the readings that are off the drawing, whatever unit of length each is in.
+- In an inspection, tightened limits give `:reject` to just the readings that are off the drawing, even after converting and rounding, and whatever unit of length the reading is in.
 
 No call panics. Passing a value that its type rules out, such as a negative uncertainty or a unit's name with a line break, is caught in your code: when it builds if it's a literal, and otherwise by a check at run time, which panics.
 
 ## What's only tested
 - That the floating-point risk is near enough to the true one, so that a band is never too narrow. Also that the risk falls as the band grows, so that the search misses no better band. Bands are compared with 60-digit values, some to the twelfth digit of the risk and some for a converted uncertainty, and with a numerical integral for generated gauges.
-- The spelling of units, of numbers in text and CSV, and of JSON's keys and words, and the order of those keys.
+- The digits of numbers in text and CSV, the names of units, and JSON's keys, their order and its words, such as `characterization`.
 - That typed numbers are read exactly, and bad ones give none.
 - That a gauge which a program saves as JSON or bytes reads back, even one that was saved before gauges had units.
 - That a name, a serial or a unit's name can't run as a formula in the CSV, and that `007` and `3-4` are left as they are.
