@@ -49,3 +49,50 @@ All of it was from a separate program that imports the package.
 - Names, serials and units that hold formulas, quotes, separators, invisible characters or the mark itself. Typed numbers with exponents, commas, spaces or too many digits, and saved gauges with bad values. Nothing was misread. No CSV was opened in a spreadsheet.
 - A part with 100,000 characteristics and a million readings, which took 4 seconds with all of its reports.
 - The gaps that the owner has settled or README.md warns of: a bare `value`, converting back, and `lower: 0`. Each does what's written.
+
+## 2027-01-07, at 7031617
+A second look at the same code, so the two bugs above still stand. This found one more, in the ban on the marked call, and no wrong limit, verdict or flag.
+
+### Bug
+**README.md's ban misses a package that added guardband under another name.** README.md says that with its ban, "No program of the project that makes the call will then build, even if it does so through another package". NOTES.md's rule 5 says the same.
+
+A package's author runs `stet add DIR lab/guardband`, where DIR is this folder, and writes study.stet:
+```stet
+pub module
+
+import lab/guardband { Gauge, Limits, Refusal, Tolerance }
+
+pub fn shaft() -> Limits fails Refusal uses guardband.widen_for_characterization {
+  guardband.widen_for_characterization(
+    Tolerance { lower: 9.95, upper: 10.05, unit: :mm },
+    Gauge { uncertainty: 0.008 },
+    1,
+  )
+}
+```
+A project adds `quality/guardband` and the ban, just as README.md says. It adds that package as `acme/study`, with the grant that `stet add` asks for, `may use guardband.widen_for_characterization`. Its program is:
+```stet
+import acme/study
+
+fn main() {
+  limits = study.shaft()
+  Console.print("{limits}\n{limits.judge(10.055)}")
+}
+```
+- Right answer: it doesn't build. It fails with `over-limits` when the author uses the name `quality/guardband`, with the very same grant.
+- What it did: `stet build` and `stet release` pass. It prints limits of 9.942 and 10.058 mm, and `accept_for_characterization` for a part that's out of spec. A project that adds the package under both names itself gets past the ban with no grant at all.
+- How far it goes: the limits are still flagged, and the package is stopped if it has no grant. The line `nobody may use other opt-outs`, which README.md doesn't give, stops it too.
+
+### For the owner to decide
+1. **A saved tolerance with a misspelled key loses a limit, with no warning.** Since the last ticket, a program can read a `Tolerance` from JSON. `{"Lower":9.95,"upper":10.05,"unit":"mm"}` reads as a tolerance with no lower limit, and its limits give `:accept` to a 9 mm shaft. Likewise, `{"uncertainty":8,"unit":"um","k":1}` reads as a gauge with a coverage factor of 2, so the shaft's band for a 2% risk is 0.009 mm and not 0.017. A CSV with a `Lower` column is refused. Should README.md warn of this?
+2. **README.md gives no way to read a typed unit of length.** The ticket wants the unit copied "straight from the certificate", but the only call that README.md has for a typed unit is `UnitName.of`. A tolerance in a typed `mm` and a gauge in a typed `µm` are then refused with "only units of length can be converted". A saved gauge whose unit is `µm` or `inch` is refused too. No wrong limit comes of it, but each program has to match up the spellings itself.
+3. **More changes that an older program would notice,** to go with point 3 above. A `Gauge` is no longer `Plain`, so `spare.copy_from(bench)` on two arrays of gauges no longer builds. If a library exports a function that takes a `Gauge`, its Rust caller's `Gauge { uncertainty, coverage_factor }` no longer builds. Its Python and JavaScript callers run as before.
+
+### What was tried
+All of it was from separate projects that import the package.
+- The ban in a web page, a library for Python, `stet run`, and development and debug builds. The call was also put in a provider, a trait's method, a task, a trusted folder, a granted folder, and a package with its own older copy of `quality/guardband`. Each was stopped.
+- 60,000 generated calls, under both rules and widened, with numbers around 2^53 and at the largest. Those that gave limits were converted, rounded, inspected and written as all nine reports. Native, JavaScript and Wasm builds gave the same text for every one.
+- A program with `must not panic` and its own claim that it ships nothing out of spec. Its release passes in 33 seconds. `stet prove deps` passes too, though `stet add` leaves out proofs/found.
+- Names of 400,000 commas, quotes and `=` signs, and a part with 100,000 readings. Each took about a second or less in native code and Wasm, and at most 11 in JavaScript.
+- Some 30 serials that resemble numbers, dates, times, phone numbers or formulas, such as `1E5`, `12:30` and `+0.1/-0.2`. Those that a spreadsheet would only show differently were left as given. No CSV was opened in a spreadsheet, since none was at hand.
+- Saved tolerances with a repeated key, no unit, a row cut short or a float's stray digits. Each was refused.
