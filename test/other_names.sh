@@ -1,0 +1,100 @@
+#!/bin/sh
+# Checks that README.md's ban stops the marked call, whatever name the package was added under.
+set -e
+
+package=$PWD
+work=$(mktemp -d)
+trap 'rm -rf "$work"' EXIT
+cd "$work"
+
+# The first `limits` block in README.md.
+readme_ban=$(awk '/^limits$/ { found = 1 } found && /^```/ { exit } found' "$package/README.md")
+
+shaft='guardband.Tolerance { lower: 9.95, upper: 10.05, unit: :mm }'
+gauge='guardband.Gauge { uncertainty: 0.008 }'
+widen="guardband.widen_for_characterization($shaft, $gauge, 1)"
+tighten="guardband.tighten($shaft, $gauge, :fraction(1))"
+
+widened='lower limit 9.942 mm (spec 9.95, band -0.008) [CHARACTERIZATION ONLY]
+upper limit 10.058 mm (spec 10.05, band -0.008) [CHARACTERIZATION ONLY]'
+tightened='lower limit 9.958 mm (spec 9.95, band 0.008)
+upper limit 10.042 mm (spec 10.05, band 0.008)'
+
+# Makes the project $1, adds this package to it under each of the other names, and goes there.
+new_project() {
+  mkdir -p "$work/$1/src"
+  cd "$work/$1"
+  shift
+  cp "$package/package.stet" .
+  for added in "$@"; do stet add "$package" "$added"; done
+}
+
+# Writes the module $1, whose `shaft` makes the marked call under the name $2.
+write_study() {
+  cat > "$1" <<END
+pub module
+
+import $2 { Limits, Refusal }
+
+pub fn shaft() -> Limits fails Refusal uses guardband.widen_for_characterization {
+  $widen
+}
+END
+}
+
+# Adds the project $1 as the package acme/study, with the grant that it asks for.
+add_study() {
+  stet add "$work/$1" acme/study
+  awk '1; /^package acme/ { print "  may use guardband.widen_for_characterization" }' package.stet \
+    > granted
+  mv granted package.stet
+}
+
+# Writes a program that imports $1 and prints $2.
+write_program() {
+  cat > src/main.stet <<END
+import $1
+
+fn main() {
+  limits = $2
+  Console.print("{limits}")
+}
+END
+}
+
+expect_output() {
+  stet build
+  test "$(tmp/main)" = "$1"
+}
+
+expect_banned() {
+  if stet build > build.log 2>&1; then
+    echo "This shouldn't have built:"
+    cat package.stet src/main.stet
+    exit 1
+  fi
+
+  # A mistake in the ban itself has the same code, but is reported in package.stet.
+  grep -v '^package.stet' build.log | grep 'error: over-limits.*widen_for_characterization' \
+    || { cat build.log; exit 1; }
+}
+
+# A package that added this one under another name can't widen limits for a project with the ban.
+new_project study lab/guardband
+write_study study.stet lab/guardband
+new_project shop quality/guardband
+add_study study
+write_program acme/study 'study.shaft()'
+expect_output "$widened"
+echo "$readme_ban" >> package.stet
+expect_banned
+
+# Nor can a project that adds both names itself, though it can tighten them under either.
+new_project both quality/guardband lab/guardband
+echo "$readme_ban" >> package.stet
+for name in quality/guardband lab/guardband; do
+  write_program "$name" "$widen"
+  expect_banned
+  write_program "$name" "$tighten"
+  expect_output "$tightened"
+done
