@@ -42,11 +42,14 @@ pub fn shaft() -> Limits fails Refusal uses guardband.widen_for_characterization
 END
 }
 
-# Adds the project $1 as the package acme/study, with the grant that it asks for.
+# Adds the project $1 as the package acme/study, with the grant that it asks for. Any other
+# arguments go to `stet add`.
 add_study() {
-  stet add "$work/$1" acme/study
-  awk '1; /^package acme/ { print "  may use guardband.widen_for_characterization" }' package.stet \
-    > granted
+  study=$work/$1
+  shift
+  stet add "$study" acme/study "$@" > add.log 2>&1
+  grant=$(grep -o 'may use [a-z0-9_.]*' add.log)
+  awk -v grant="$grant" '1; /^package acme/ { print "  " grant }' package.stet > granted
   mv granted package.stet
 }
 
@@ -74,8 +77,8 @@ expect_banned() {
     exit 1
   fi
 
-  # A mistake in the ban itself has the same code, but is reported in package.stet.
-  grep -v '^package.stet' build.log | grep 'error: over-limits.*widen_for_characterization' \
+  # A mistake in the ban itself has the same code, so look for the call.
+  grep -E 'error: over-limits.* (uses|refuses) [^ ]*widen_for_characterization' build.log \
     || { cat build.log; exit 1; }
 }
 
@@ -98,3 +101,54 @@ for name in quality/guardband lab/guardband; do
   write_program "$name" "$tighten"
   expect_output "$tightened"
 done
+
+# Expects the program to print widened limits, and then not to build once the project has the ban.
+expect_only_ban_stops_it() {
+  expect_output "$widened"
+  cp package.stet without-ban
+  echo "$readme_ban" >> package.stet
+  expect_banned
+  mv without-ban package.stet
+}
+
+# The same goes for any name, even one that README.md can't know, wherever the call is written.
+for name in quality/guardband lab/guardband "site$$/guardband"; do
+  scope=${name%/*}
+  new_project "$scope-study" "$name"
+  write_study study.stet "$name"
+  new_project "$scope-shop" quality/guardband "$name"
+
+  write_program "$name" "$widen"
+  expect_only_ban_stops_it
+
+  add_study "$scope-study"
+  write_program acme/study 'study.shaft()'
+  expect_only_ban_stops_it
+
+  mkdir bench
+  write_study bench/bench.stet "$name"
+  echo 'folder bench trusted' >> package.stet
+  write_program bench 'bench.shaft()'
+  expect_only_ban_stops_it
+done
+
+# A package may bring a different version of this one, which then gets a copy of its own.
+cd "$work"
+mkdir fork
+cp -R "$package"/*.stet "$package/proofs" fork
+echo 'pub const edition = 2' >> fork/guardband.stet
+new_project fork-study
+stet add "$work/fork" quality/guardband
+write_study study.stet quality/guardband
+new_project fork-shop quality/guardband
+add_study fork-study --with-its quality/guardband
+write_program acme/study 'study.shaft()'
+expect_only_ban_stops_it
+
+# A trusted package needs no grant, and is let off a ban on opt-outs, but not one on this call.
+new_project trusting quality/guardband
+stet add "$work/quality-study" acme/study
+sed 's/^package acme.*/& trusted/' package.stet > trusted
+mv trusted package.stet
+write_program acme/study 'study.shaft()'
+expect_only_ban_stops_it
