@@ -1,14 +1,14 @@
 # Notes
 
 ## Open questions about the spec
-None.
+- Rule 5 has one gap that we found no way to close. A package that the project itself marks `trusted` is let off Stet's ban on opt-outs, so it's stopped only under the names that the ban lists. README.md says to list each name in that case. Is that enough?
 
 ## Rules that must always hold
 1. Without the marked call, no accept limit is outside my spec limits, however it's converted or rounded.
 2. If uncertainty closes the window, I get a refusal, and never a lower limit above the upper.
 3. I get at least the band that my decision rule asks for. Rounding never takes any of it away.
 4. Every widened limit carries the characterization flag, through every conversion and into every report.
-5. If my program forbids the marked call, it can't get a widened limit out of this package.
+5. If my project has README.md's ban, it can't get a widened limit from this package under any name.
 6. If my tolerance ends at zero, I get an upper accept limit above zero or a refusal, however it's rounded or converted.
 7. No widened limit is further outside the drawing than my gauge's uncertainty.
 8. A part gets a plain `accept` only if every characteristic was measured, and every reading passed limits that aren't flagged.

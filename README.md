@@ -79,12 +79,15 @@ A fraction above 1 is refused as `:too_far_outside`, so 50 typed for 50% gives n
 
 In JSON and CSV, a widened limit's `mode` is `characterization` in place of `production`. A limit's `value` is a bare number, so if you write a report of your own, print the limit and not its value.
 
-To forbid the call, put this in your project's package.stet. No program of the project that makes the call will then build, even if it does so through another package.
+To forbid the call, put this in your project's package.stet. No program of the project that makes the call will then build, even if it does so through another package, and whatever name this package was added under.
 ```text
 limits
+  nobody may use other opt-outs
   nobody may use quality/guardband.widen_for_characterization
 ```
-A block with a path, such as `limits src/main.stet`, covers only the programs there. If your project has such blocks, add the line to each one, and give every program that needs the ban a block.
+- **The first line forbids more than this call.** It covers Stet's opt-outs, which are the calls that turn off a safe default, such as `system.any_path`, and those of your other packages. To allow one again, name it in a line of its own in the same block, such as `only src/main may use system.any_path`. The marked call stays forbidden.
+- **The second line is for packages that you mark `trusted`,** since Stet lets those off the first. It covers just the name that it gives. So if you trust a package, repeat that line for each name that this one has in your package.stet, such as `lab/guardband`. If none of them is `quality/guardband`, change the line to one that's there, or nothing will build.
+- A block with a path, such as `limits src/main.stet`, covers only the programs there. If your project has such blocks, add the lines to each one, and give every program that needs the ban a block.
 
 ## Inspecting a whole part
 A `Plan` lists a part's characteristics in order. Each has a name, and limits from either call, however they were rounded or converted.
@@ -185,4 +188,4 @@ No call panics. Passing a value that its type rules out, such as a negative unce
 - That a name, a serial or a unit's name can't run as a formula in the CSV, and that `007` and `3-4` are left as they are.
 - The words of a refusal, and that they include the name at fault.
 - That a part with 10,000 characteristics and 100,000 readings is inspected and reported within 10 seconds. test/large_part.stet takes well under one.
-- That an importing program can forbid the marked call, and can't forge a limit, a plan or an inspection, or change any of their fields. The compiler enforces those, and test/importer.sh tries them.
+- That an importing program can forbid the marked call under any name, and can't forge a limit, a plan or an inspection, or change any of their fields. The compiler enforces those, and test/importer.sh and test/other_names.sh try them.

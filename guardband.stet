@@ -171,7 +171,7 @@ pub fn tighten(tolerance: Tolerance, gauge: Gauge, rule: Rule) -> Limits fails R
 
 // Returns limits that are OUTSIDE the tolerance, by at most `fraction` of the uncertainty, for
 // studying a gauge. A fraction above 1 is refused. Each limit is flagged, even if it didn't move.
-// To forbid this call, a program names it in a `nobody may use` line in its package.stet.
+// README.md has the lines for a program's package.stet that forbid this call.
 pub restricted fn widen_for_characterization(
   tolerance: Tolerance,
   gauge: Gauge,

@@ -74,7 +74,7 @@ write_program "limits = $tighten
   if limits != limits.in_unit(:um).in_unit(:mm) or limits.upper == $widen.upper { return }"
 expect_output '0.900000000 false'
 
-# Either line forbids the call, and leaves the rest of the package usable.
+# Either block forbids the call, and leaves the rest of the package usable.
 for block in "$(printf 'limits\n  nobody may use other opt-outs')" "$readme_ban"; do
   forbid "$block"
   write_program "limits = $widen"

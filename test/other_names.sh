@@ -53,6 +53,12 @@ add_study() {
   mv granted package.stet
 }
 
+add_trusted_study() {
+  stet add "$work/$1" acme/study
+  sed 's/^package acme.*/& trusted/' package.stet > trusted
+  mv trusted package.stet
+}
+
 # Writes a program that imports $1 and prints $2.
 write_program() {
   cat > src/main.stet <<END
@@ -147,8 +153,25 @@ expect_only_ban_stops_it
 
 # A trusted package needs no grant, and is let off a ban on opt-outs, but not one on this call.
 new_project trusting quality/guardband
-stet add "$work/quality-study" acme/study
-sed 's/^package acme.*/& trusted/' package.stet > trusted
-mv trusted package.stet
+add_trusted_study quality-study
 write_program acme/study 'study.shaft()'
 expect_only_ban_stops_it
+
+# README.md's line for each name stops a trusted package that uses another.
+new_project trusting-lab quality/guardband
+add_trusted_study lab-study
+write_program acme/study 'study.shaft()'
+expect_output "$widened"
+echo "$readme_ban" >> package.stet
+echo '  nobody may use lab/guardband.widen_for_characterization' >> package.stet
+expect_banned
+
+# The ban forbids other opt-outs too. README.md's line allows one again, but not the marked call.
+cd "$work/both"
+write_program system 'system.any_path("limits.txt")'
+if stet build > build.log 2>&1; then exit 1; fi
+grep 'error: over-limits.*system.any_path' build.log
+echo "  $(grep -o 'only src/main may use [a-z_.]*' "$package/README.md")" >> package.stet
+expect_output limits.txt
+write_program lab/guardband "$widen"
+expect_banned
