@@ -44,3 +44,86 @@ test "a CSV from before gauges had units is refused" {
     ..,
   }
 }
+
+type Slip = capitals | plural | space | other(Text)
+
+fn Slip.spell(self, name: Str) -> Text {
+  match self {
+    :capitals => name.upper_ascii()
+    :plural => "{name}s"
+    :space => " {name}"
+    :other(text) => text
+  }
+}
+
+const tolerance_keys: List<Text> = ["lower", "upper", "unit", "ends_at_zero"]
+const gauge_keys: List<Text> = ["uncertainty", "coverage_factor", "unit"]
+
+// The JSON object, with the key `name` misspelled. If it has no such key, it gains a wrong one.
+fn misspell_key(object: Str, name: Str, wrong: Str) -> Text {
+  if object.contains("\"{name}\":") { return object.replace("\"{name}\":", "{json.quote(wrong)}:") }
+  "\{{json.quote(wrong)}:1,{object[1..]}"
+}
+
+test "any tolerance opens from JSON, unless any key is misspelled" (
+  tolerance: Tolerance,
+  slip: Slip,
+) {
+  saved = json.encode(SavedTolerance { tolerance: format.Flat(tolerance) })
+  expect read_tolerance(saved) == tolerance
+
+  for name in tolerance_keys {
+    wrong = slip.spell(name)
+    if tolerance_keys.has(wrong) { continue }
+    expect read_tolerance(misspell_key(saved, name, wrong)) fails json.Error { .. }
+  }
+}
+
+test "any gauge opens from JSON, unless any key is misspelled" (gauge: Gauge, slip: Slip) {
+  saved = json.encode(SavedGauge { gauge: format.Flat(gauge) })
+  expect read_gauge(saved) == gauge
+
+  for name in gauge_keys {
+    wrong = slip.spell(name)
+    if gauge_keys.has(wrong) { continue }
+    expect read_gauge(misspell_key(saved, name, wrong)) fails json.Error { .. }
+  }
+}
+
+fn sheet(headings: [Text], cells: [Text]) -> Text {
+  var writer = csv.Writer.for_programs(',')
+  writer.write_row(headings)
+  writer.write_row(cells)
+  writer.take_text()
+}
+
+fn expect_only_right_headings_open<Row: Csv + Owned + Equal>(row: Row, slip: Slip) {
+  var writer = csv.Writer.for_programs(',')
+  writer.write_header<Row>()
+  writer.write_record(row)
+  saved = writer.take_text()
+  expect read_csv<Row>(saved) is [opened] and opened == row
+
+  [headings, cells] = csv.rows(saved, ',') else panic("it has a header and a row")
+  for at, heading in headings {
+    wrong = slip.spell(heading)
+    if headings.has(wrong) { continue }
+    var misspelled = copy headings
+    misspelled[at] = wrong
+    expect read_csv<Row>(sheet(misspelled, cells)) fails _
+
+    // Someone who's told that the column is missing may well add an empty one.
+    expect read_csv<Row>(sheet(misspelled + [heading], cells + [""])) fails _
+  }
+}
+
+test "any tolerance opens from a CSV, unless any heading is misspelled" (
+  tolerance: Tolerance,
+  slip: Slip,
+) {
+  expect_only_right_headings_open(Feature { name: "A", tolerance: format.Flat(tolerance) }, slip)
+}
+
+test "any gauge opens from a CSV, unless any heading is misspelled" (gauge: Gauge, slip: Slip) {
+  expect_only_right_headings_open(Instrument { id: "A", gauge: format.Flat(gauge) }, slip)
+}
