@@ -15,6 +15,7 @@
 9. Every reading that I give appears just once in each report of its inspection, flagged if its limits are.
 10. A gauge with no unit, or with the tolerance's own, has its uncertainty taken just as I gave it, in the tolerance's unit.
 11. An uncertainty of the same size gives the same limits, or the same refusal, whichever unit of length I give it in.
+12. If I read saved tolerances and gauges as README.md shows, a misspelled key or heading is refused, and never gives me looser limits.
 
 ## Other rules that a user would notice
 The owner has settled these:

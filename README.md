@@ -56,7 +56,40 @@ A call that can't give limits fails with a `Refusal`: `:window_closed`, `:no_spe
 A gauge's unit is one of the same units as a tolerance's, so one gauge serves drawings in mm and in inches. Limits and bands come out in the tolerance's unit.
 - Between lengths, the uncertainty is converted for both rules and for the marked call. It isn't rounded on the way, so only the band is. The coverage factor has no unit.
 - If the two units differ and either isn't a length, the call is refused as `:not_a_length`, even if the uncertainty or the fraction is zero. A tolerance that makes no sense, or a fraction above 1 for widening, is refused for that first.
-- If your program saves a `Gauge` in a type of its own, the unit is written as `m`, `mm`, `um`, `in` or `thou`, or with a prefix as in `other:N·m`. JSON or bytes with no unit read as a gauge with none. For a CSV with no `unit` column, give `csv.decode` the option `allow_missing: ["unit"]`.
+
+## Saved tolerances and gauges
+Read them from JSON or CSV like this, and a misspelled key or heading is refused. `json.decode_strict` also reads a record of your own that holds them.
+```stet
+import csv { Csv }
+import format
+import json
+import quality/guardband { Gauge, Tolerance }
+
+fn read_tolerance(text: Str) -> Tolerance { json.decode_strict<Tolerance>(text) }
+fn read_gauge(text: Str) -> Gauge { json.decode_strict<Gauge>(text) }
+
+// The columns are name, lower, upper, unit and ends_at_zero.
+data Feature is Csv { name: Text, tolerance: format.Flat<Tolerance> }
+
+// The columns are id, uncertainty, coverage_factor and unit.
+data Instrument is Csv { id: Text, gauge: format.Flat<Gauge> }
+
+data UnknownHeading { heading: Text }
+
+// Call this as `read_csv<Feature>(text)` or `read_csv<Instrument>(text)`.
+fn read_csv<Row: Csv + Owned>(text: Str) -> List<Row> {
+  for heading in csv.named_reader(text, ',').names {
+    if not csv.column_names<Row>().has(heading) { fail UnknownHeading { heading } }
+  }
+
+  csv.decode<Row>(text, ',')
+}
+```
+**A looser reader silently drops a key or a heading that it doesn't know.** Then `Lower` loses a limit, `k` leaves the coverage factor at 2, and `Unit` can make a band 1,000 times too narrow. So don't use `json.decode` or `json.try_decode`. `csv.decode` by itself skips unknown columns too, and with `allow_missing`, or a record that says `is_saved`, it doesn't even notice that the right one is missing.
+- A CSV needs every one of its record's columns, and no others. An empty `lower` or `upper` means that there's no limit on that side.
+- **A CSV of gauges from before they had units is refused,** since it can't be told from one with a misspelled heading. Add a `unit` column to the file. An empty cell there means the tolerance's unit. Your program needn't change.
+- JSON or bytes with no unit read as a gauge with none.
+- A unit is written as `m`, `mm`, `um`, `in` or `thou`, or with a prefix as in `other:N·m`.
 
 ## A tolerance that ends at zero
 Flatness, runout and roughness can't be below zero. Say so, and a gauge that's too poor for the job gets a refusal, and not a negative limit that scraps every part. Don't give `lower: 0`, since that side would get a band and reject the best parts.
@@ -185,6 +218,7 @@ No call panics. Passing a value that its type rules out, such as a negative unce
 - The digits of numbers in text and CSV, the names of units, and JSON's keys, their order and its words, such as `characterization`.
 - That typed numbers are read exactly, and bad ones give none.
 - That a gauge which a program saves as JSON or bytes reads back, even one that was saved before gauges had units.
+- That the readers above open a saved tolerance or gauge, and refuse one with a misspelled key or heading.
 - That a name, a serial or a unit's name can't run as a formula in the CSV, and that `007` and `3-4` are left as they are.
 - The words of a refusal, and that they include the name at fault.
 - That a part with 10,000 characteristics and 100,000 readings is inspected and reported within 10 seconds. test/large_part.stet takes well under one.

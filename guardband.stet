@@ -44,7 +44,7 @@ pub Unit is StandIn {
 }
 
 // The spec limits on a drawing. A one-sided tolerance leaves one of them out.
-pub data Tolerance {
+pub data Tolerance is Json {
   lower: Measure? = none,
   upper: Measure? = none,
   unit: Unit,
@@ -65,7 +65,7 @@ pub type Probability = Decimal(18)
 // The k on a calibration certificate: the expanded uncertainty is k standard deviations.
 pub type CoverageFactor = Factor where it > 0
 
-pub data Gauge {
+pub data Gauge is Json {
   uncertainty: Uncertainty,
   coverage_factor: CoverageFactor = 2,
   // The uncertainty's unit, as on the certificate. With none, it's the tolerance's.

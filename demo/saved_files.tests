@@ -35,7 +35,9 @@ test "a CSV's gauge is in the unit that its cell gives, or in the tolerance's if
 
 test "a CSV with a misspelled heading is refused" {
   heading = each("Unit", "units")
-  expect accept_limits("id,uncertainty,coverage_factor,{heading}\nA,0.008,2,mm\n") fails _
+  expect accept_limits(
+    "id,uncertainty,coverage_factor,{heading}\nA,0.008,2,mm\n"
+  ) fails UnknownHeading { .. }
 }
 
 test "a CSV from before gauges had units is refused" {
@@ -43,6 +45,11 @@ test "a CSV from before gauges had units is refused" {
     column: "unit",
     ..,
   }
+}
+
+test "that CSV opens once it has a unit column, even in a program that only calls csv.decode" {
+  text = "id,uncertainty,coverage_factor,unit\nA,8,2,\n"
+  expect csv.decode<Instrument>(text, ',').map(row => row.gauge.value) == [Gauge { uncertainty: 8 }]
 }
 
 type Slip = capitals | plural | space | other(Text)
@@ -69,7 +76,7 @@ test "any tolerance opens from JSON, unless any key is misspelled" (
   tolerance: Tolerance,
   slip: Slip,
 ) {
-  saved = json.encode(SavedTolerance { tolerance: format.Flat(tolerance) })
+  saved = json.encode(tolerance)
   expect read_tolerance(saved) == tolerance
 
   for name in tolerance_keys {
@@ -80,7 +87,7 @@ test "any tolerance opens from JSON, unless any key is misspelled" (
 }
 
 test "any gauge opens from JSON, unless any key is misspelled" (gauge: Gauge, slip: Slip) {
-  saved = json.encode(SavedGauge { gauge: format.Flat(gauge) })
+  saved = json.encode(gauge)
   expect read_gauge(saved) == gauge
 
   for name in gauge_keys {
