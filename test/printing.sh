@@ -1,0 +1,37 @@
+#!/bin/sh
+# Prints the package's values from a project that has added it. Stet lets the package's own tests
+# print things that an importer can't, so they wouldn't notice if one stopped printing.
+set -e
+
+package=$PWD
+app=$(mktemp -d)
+trap 'rm -rf "$app"' EXIT
+cd "$app"
+mkdir src
+cp "$package/package.stet" .
+stet add "$package" quality/guardband
+
+cat > src/main.stet <<'END'
+import json { Json }
+import quality/guardband { Gauge }
+
+data Instrument is Json { id: Text, gauge: Gauge }
+
+fn main() {
+  Console.print("{Gauge { uncertainty: 0.008 }}")
+  Console.print("{Gauge { uncertainty: 8, unit: :um }}")
+  Console.print("{Gauge { uncertainty: 0.5, unit: :other("N·m") }}")
+
+  instrument = Instrument { id: "A", gauge: Gauge { uncertainty: 0.008 } }
+  Console.print("{instrument}\n{json.encode(instrument)}")
+}
+END
+stet build
+tmp/main > printed
+diff - printed <<'END'
+Gauge { uncertainty: 0.008000000, coverage_factor: 2.000000000 }
+Gauge { uncertainty: 8.000000000, coverage_factor: 2.000000000, unit: um }
+Gauge { uncertainty: 0.500000000, coverage_factor: 2.000000000, unit: other:N·m }
+Instrument { id: "A", gauge: Gauge { uncertainty: 0.008000000, coverage_factor: 2.000000000 } }
+{"id":"A","gauge":{"uncertainty":0.008000000,"coverage_factor":2.000000000}}
+END
