@@ -35,3 +35,17 @@ Gauge { uncertainty: 0.500000000, coverage_factor: 2.000000000, unit: other:N·m
 Instrument { id: "A", gauge: Gauge { uncertainty: 0.008000000, coverage_factor: 2.000000000 } }
 {"id":"A","gauge":{"uncertainty":0.008000000,"coverage_factor":2.000000000}}
 END
+
+# Every public type prints, alone and inside a record of the importer's. These three never did.
+types=$(sed -nE 's/^pub (data|type) ([A-Za-z]+).*/\2/p' "$package"/*.stet \
+  | grep -vxE 'Tolerance|Reading|Characteristic')
+
+{
+  echo 'import quality/guardband'
+  for type in $types; do
+    echo "pub data Has$type { value: guardband.$type }"
+    echo "pub fn Has$type.show(self) -> Text { \"{self} {@value}\" }"
+  done
+  echo 'fn main() {}'
+} > src/main.stet
+stet build

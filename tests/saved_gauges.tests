@@ -1,6 +1,8 @@
 // A program may keep its gauges in files of its own, in any format.
 import bytes { Bytes }
 import codec
+import csv { Csv }
+import format
 import guardband { Gauge, Unit }
 import json { Json }
 
@@ -45,4 +47,28 @@ test "each unit is saved under its own name" {
 
 test "a saved unit that's misspelled is refused, and not taken for the tolerance's" {
   expect read_with_unit(each("", "microns", "MM", "other:mm\n")) is none
+}
+
+data Row is Csv { id: Text, gauge: format.Flat<Gauge> }
+
+test "gauges are written as bytes and CSV just as earlier versions wrote them" {
+  (gauge, hex, cells): (Gauge, Str, Str) = each(
+    (
+      Gauge { uncertainty: 0.008 },
+      "81a9a1832c30c07fb2f21a00127a1b00943577e0",
+      "0.008000000,2.000000000,",
+    ),
+    (
+      Gauge { uncertainty: 8, coverage_factor: 1, unit: :inch },
+      "81a9a1832c30c07fb2f21c0050d6dc011b00ca9a3b42696e",
+      "8.000000000,1.000000000,in",
+    ),
+  )
+
+  expect codec.hex(bytes.encode(Instrument { gauge })) == hex
+
+  var writer = csv.Writer.for_programs(',', line_ending: :lf)
+  writer.write_header<Row>()
+  writer.write_record(Row { id: "A", gauge: format.Flat(gauge) })
+  expect writer.take_text() == "id,uncertainty,coverage_factor,unit\nA,{cells}\n"
 }
