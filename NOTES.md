@@ -36,8 +36,10 @@ The owner has settled these:
 - A gauge may have a unit of its own. An uncertainty in another unit of length is converted to the tolerance's, for both rules and for the marked call. Limits and bands stay in the tolerance's unit, and the coverage factor has none.
 - If the gauge's unit isn't the tolerance's and either isn't a length, the call is `:not_a_length`, even if the uncertainty or the fraction is zero. A tolerance that makes no sense, or a fraction above 1 for widening, is refused for that first.
 - A serial or a name such as `007` or `3-4` goes into the CSV as it's given, with no `'`. README.md warns that a spreadsheet may show it as a number or a date.
+- An older program may have to change if it lists all of a gauge's fields, copies gauges as plain values, or builds one from another language. New bytes needn't open in an older build.
 
 These are our choices:
+- In a log line, a gauge is put in quotes, as any text is. The only way around that would put quotes around a unit such as `other:N·m` wherever it's printed.
 - A tolerance that ends at zero and has a lower limit is `:spec_out_of_order`, even if that limit is 0 or there's no upper one.
 - Limits that end at zero are unequal to those that don't, though their reports are the same.
 - A tolerance whose two limits are equal is refused as out of order, even by the marked call. So is converting widened limits to a unit in which their spec limits would meet or cross.

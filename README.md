@@ -56,6 +56,7 @@ A call that can't give limits fails with a `Refusal`: `:window_closed`, `:no_spe
 A gauge's unit is one of the same units as a tolerance's, so one gauge serves drawings in mm and in inches. Limits and bands come out in the tolerance's unit.
 - Between lengths, the uncertainty is converted for both rules and for the marked call. It isn't rounded on the way, so only the band is. The coverage factor has no unit.
 - If the two units differ and either isn't a length, the call is refused as `:not_a_length`, even if the uncertainty or the fraction is zero. A tolerance that makes no sense, or a fraction above 1 for widening, is refused for that first.
+- A gauge prints as `Gauge { uncertainty: 8.000000000, coverage_factor: 2.000000000, unit: um }`. Its unit is spelled as in a saved file, and left out if it has none.
 
 ## Saved tolerances and gauges
 Read them from JSON or CSV like this, and a misspelled key or heading is refused. `json.decode_strict` also reads a record of your own that holds them.
@@ -218,6 +219,7 @@ No call panics. Passing a value that its type rules out, such as a negative unce
 - The digits of numbers in text and CSV, the names of units, and JSON's keys, their order and its words, such as `characterization`.
 - That typed numbers are read exactly, and bad ones give none.
 - That a gauge which a program saves as JSON or bytes reads back, even one that was saved before gauges had units.
+- How a gauge prints, and that an importing program can print one.
 - That the readers above open a saved tolerance or gauge, and refuse one with a misspelled key or heading.
 - That a name, a serial or a unit's name can't run as a formula in the CSV, and that `007` and `3-4` are left as they are.
 - The words of a refusal, and that they include the name at fault.

@@ -15,6 +15,7 @@ part proofs/entries
 part proofs/formats
 
 import csv
+import format
 import json { Json }
 import ./risk
 
@@ -65,12 +66,23 @@ pub type Probability = Decimal(18)
 // The k on a calibration certificate: the expanded uncertainty is k standard deviations.
 pub type CoverageFactor = Factor where it > 0
 
-pub data Gauge is Json {
+pub data Gauge {
   uncertainty: Uncertainty,
   coverage_factor: CoverageFactor = 2,
   // The uncertainty's unit, as on the certificate. With none, it's the tolerance's.
   unit: Unit? = none,
 }
+
+// Without this, other packages couldn't print a Gauge, since its unit may hold text.
+Gauge is Shown {
+  fn text(self) -> Text {
+    unit_field = if @unit is some(unit) { ", unit: {unit.stand_in()}" } else { "" }
+    "Gauge \{ uncertainty: {@uncertainty}, coverage_factor: {@coverage_factor}{unit_field} }"
+  }
+}
+
+// A format refuses a type that's Shown, unless it has a line. This one is for every format.
+pub Gauge is format.Coded
 
 // A multiple of the expanded uncertainty. It may be more than 1, except when widening.
 pub type Fraction = Ratio where it >= 0

@@ -72,3 +72,12 @@ test "gauges are written as bytes and CSV just as earlier versions wrote them" {
   writer.write_record(Row { id: "A", gauge: format.Flat(gauge) })
   expect writer.take_text() == "id,uncertainty,coverage_factor,unit\nA,{cells}\n"
 }
+
+test "any gauge prints its numbers, and then any unit as it's saved" (gauge: Gauge) {
+  numbers = "uncertainty: {gauge.uncertainty}, coverage_factor: {gauge.coverage_factor}"
+  if json.parse(json.encode(gauge)).at("unit").opt_text() is some(unit) {
+    expect "{gauge}" == "Gauge \{ {numbers}, unit: {unit} }"
+  } else {
+    expect "{gauge}" == "Gauge \{ {numbers} }"
+  }
+}
