@@ -1,0 +1,53 @@
+// Units that are typed from a certificate, or saved as it spells them.
+import guardband { Gauge, Limits, Measure, Tolerance, Unit, UnitName }
+import json
+
+fn read_unit(text: Str) -> Unit? { :other(try UnitName.of(text)) }
+
+fn typed(text: Str) -> Unit { read_unit(text) else panic("it's a unit's name") }
+
+fn values(limits: Limits) -> (Measure?, Measure?) { (limits.lower?.value, limits.upper?.value) }
+
+test "a shaft in a typed mm takes an uncertainty in micrometers, however they're typed" {
+  shaft = Tolerance { lower: 9.95, upper: 10.05, unit: typed("mm") }
+  gauge = Gauge { uncertainty: 8, unit: typed(each("\u{b5}m", "\u{3bc}m", "um")) }
+  expect values(guardband.tighten(shaft, gauge, :fraction(1))) == (9.958, 10.042)
+}
+
+test "a pin in a typed inch is reported as in" {
+  pin = Tolerance { lower: 0.498, upper: 0.502, unit: typed(each("inch", "in")) }
+  limits = guardband.tighten(pin, Gauge { uncertainty: 12.7, unit: typed("µm") }, :fraction(1))
+  expect "{limits}" == """
+    lower limit 0.4985 in (spec 0.498, band 0.0005)
+    upper limit 0.5015 in (spec 0.502, band 0.0005)
+    """
+}
+
+test "a typed unit that isn't a length serves a tolerance in the same unit" {
+  torque = Tolerance { lower: 12, unit: typed("N·m") }
+  limits = guardband.tighten(torque, Gauge { uncertainty: 0.5, unit: typed("N·m") }, :fraction(1))
+  expect "{limits}" == "lower limit 12.5 N·m (spec 12, band 0.5)"
+}
+
+test "a typed unit isn't guessed at" {
+  shaft = Tolerance { lower: 9.95, upper: 10.05, unit: :mm }
+  unit = typed(each("MM", "mil", "microns", " mm", "mm ", "inches", "other:mm"))
+  expect guardband.tighten(shaft, Gauge { uncertainty: 8, unit }, :fraction(1)) fails :not_a_length
+}
+
+test "empty text, or text that can't be a unit's name, gives none" {
+  expect read_unit(each("", "mm\n")) is none
+}
+
+fn saved_gauge(unit: Str) -> Text { `{"uncertainty":8,"unit":` + json.quote(unit) + "}" }
+
+test "a saved gauge in µm or inch opens, and is saved again with the usual spelling" {
+  (spelling, usual) = each(("\u{b5}m", "um"), ("\u{3bc}m", "um"), ("inch", "in"))
+  saved_again = json.encode(json.decode_strict<Gauge>(saved_gauge(spelling)))
+  expect json.parse(saved_again).at("unit").text() == usual
+}
+
+test "any other saved unit still needs its prefix" {
+  text = saved_gauge(each("MM", "microns", "N·m"))
+  expect json.decode_strict<Gauge>(text) fails json.Error { path: "unit", .. }
+}
