@@ -51,3 +51,46 @@ test "any other saved unit still needs its prefix" {
   text = saved_gauge(each("MM", "microns", "N·m"))
   expect json.decode_strict<Gauge>(text) fails json.Error { path: "unit", .. }
 }
+
+const lengths: List<(Text, Unit)> = [
+  ("m", :m),
+  ("mm", :mm),
+  ("um", :um),
+  ("\u{b5}m", :um),
+  ("\u{3bc}m", :um),
+  ("in", :inch),
+  ("inch", :inch),
+  ("thou", :thou),
+]
+
+// Expects the text to be the same length whether it's typed or saved, or else to be a length in
+// neither. With the prefix, it's never a length.
+fn expect_one_meaning(text: Str) {
+  length = lengths.first_where(((spelling, _)) => spelling == text).map(((_, unit)) => unit)
+  other = UnitName.of(text).map(name => Unit.other(name))
+  expect read_unit(text) == if text.is_empty() { none } else { length else other }
+  expect open_unit("other:{text}") == other
+  if not text.starts_with("other:") { expect open_unit(text) == length }
+}
+
+// The unit of a saved tolerance, which has to be that of a saved gauge too.
+fn open_unit(spelling: Str) -> Unit? {
+  saved_tolerance = `{"upper":1,"unit":` + json.quote(spelling) + "}"
+  unit = json.try_decode<Tolerance>(saved_tolerance)?.unit
+  expect json.try_decode<Gauge>(saved_gauge(spelling))?.unit == unit
+  unit
+}
+
+test "each spelling of a length means that length, whether it's typed or saved" {
+  (spelling, _) = each(lengths)
+  expect_one_meaning(spelling)
+}
+
+test "no other text is a length, even if it's nearly a spelling of one" (extra: Text) {
+  expect_one_meaning(extra)
+  for (spelling, _) in lengths {
+    expect_one_meaning(spelling + extra)
+    expect_one_meaning(extra + spelling)
+    expect_one_meaning(spelling.upper_ascii())
+  }
+}
