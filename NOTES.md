@@ -16,6 +16,7 @@
 10. A gauge with no unit, or with the tolerance's own, has its uncertainty taken just as I gave it, in the tolerance's unit.
 11. An uncertainty of the same size gives the same limits, or the same refusal, whichever unit of length I give it in.
 12. If I read saved tolerances and gauges as README.md shows, a misspelled key or heading is refused, and never gives me looser limits.
+13. A length's unit gives the same limits whether I type it, save it or write it in my program.
 
 ## Other rules that a user would notice
 The owner has settled these:

@@ -36,9 +36,11 @@ Numbers are exact decimals with nine places, up to about ±9.2 billion, except t
 | A coverage factor | `CoverageFactor.of(try Factor.read(text))` |
 | A fraction | `Fraction.of(try Ratio.read(text))` |
 | A risk | `Risk.of(try Probability.read(text))` |
-| A unit's name | `UnitName.of(text)` |
+| A unit | `Unit.read(text)` |
 | A characteristic's name | `Name.of(text)` |
 | A part's serial | `Serial.of(text)` |
+
+A typed unit is a length if it's `m`, `mm`, `um`, `µm`, `in`, `inch` or `thou`. The `µ` may be the micro sign (U+00B5) or the Greek letter (U+03BC). Spellings match exactly, so any other text, such as `N·m`, `MM` or `mil`, is a unit that isn't a length, under that very name. Empty text, or text with a control character, gives none.
 
 ## What you get
 `Limits` has a `unit`, and a `lower` and an `upper` wherever the tolerance did, and it keeps the tolerance's `ends_at_zero`. Each limit has a `value`, its `spec_limit`, its `band` and the flag `is_characterization`.
@@ -90,7 +92,8 @@ fn read_csv<Row: Csv + Owned>(text: Str) -> List<Row> {
 - A CSV needs every one of its record's columns, and no others. An empty `lower` or `upper` means that there's no limit on that side.
 - **A CSV of gauges from before they had units is refused,** since it can't be told from one with a misspelled heading. Add a `unit` column to the file. An empty cell there means the tolerance's unit. Your program needn't change.
 - JSON or bytes with no unit read as a gauge with none.
-- A unit is written as `m`, `mm`, `um`, `in` or `thou`, or with a prefix as in `other:N·m`.
+- A unit is written as `m`, `mm`, `um`, `in` or `thou`, or with a prefix as in `other:N·m`. A length opens in any spelling that can be typed. Any other unit needs its prefix, and `other:mm` isn't a length.
+- If your project recorded its saved types before `µm` and `inch` could be read, its build stops with `old-bytes`, since the code that reads a `Unit` has changed. Old data reads just as it did, so run the `stet accept` command ending in `Unit:same` that the error gives.
 
 ## A tolerance that ends at zero
 Flatness, runout and roughness can't be below zero. Say so, and a gauge that's too poor for the job gets a refusal, and not a negative limit that scraps every part. Don't give `lower: 0`, since that side would get a band and reject the best parts.

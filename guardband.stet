@@ -30,6 +30,23 @@ pub type Unit = m | mm | um | inch | thou | other(UnitName)
 // A line break or a terminal's escape code in a name could hide part of a report.
 pub type UnitName = Text where not it.chars.any(c => c.is_unsafe_to_print())
 
+// Reads a typed unit, such as "µm" or "N·m". Nothing is guessed, so "MM" is a unit that isn't a
+// length. Returns none if the text is empty, or can't be a unit's name.
+pub fn Unit.read(text: Str) -> Unit? uses nothing {
+  if text.is_empty() { return none }
+  length_spelled(text) else :other(try UnitName.of(text))
+}
+
+// A µ may be the micro sign or the Greek letter, which look alike.
+table length_spelled(text: Str) -> Unit? {
+  "m"                             => :m
+  "mm"                            => :mm
+  "um" or "\u{b5}m" or "\u{3bc}m" => :um
+  "in" or "inch"                  => :inch
+  "thou"                          => :thou
+  else                            => none
+}
+
 // How a unit is spelled in a program's own files, which couldn't hold a Gauge without this. The
 // prefix keeps `:other("mm")` apart from `:mm`.
 pub Unit is StandIn {
@@ -39,8 +56,7 @@ pub Unit is StandIn {
 
   fn from_stand_in(take text: Text) -> Unit? {
     if text.strip_prefix("other:") is some(name) { return :other(try UnitName.of(name)) }
-    lengths: List<Unit> = [:m, :mm, :um, :inch, :thou]
-    lengths.first_where(unit => "{unit}" == text)
+    length_spelled(text)
   }
 }
 

@@ -2,9 +2,7 @@
 import guardband { Gauge, Limits, Measure, Tolerance, Unit, UnitName }
 import json
 
-fn read_unit(text: Str) -> Unit? { :other(try UnitName.of(text)) }
-
-fn typed(text: Str) -> Unit { read_unit(text) else panic("it's a unit's name") }
+fn typed(text: Str) -> Unit { Unit.read(text) else panic("it's a unit's name") }
 
 fn values(limits: Limits) -> (Measure?, Measure?) { (limits.lower?.value, limits.upper?.value) }
 
@@ -36,7 +34,7 @@ test "a typed unit isn't guessed at" {
 }
 
 test "empty text, or text that can't be a unit's name, gives none" {
-  expect read_unit(each("", "mm\n")) is none
+  expect Unit.read(each("", "mm\n")) is none
 }
 
 fn saved_gauge(unit: Str) -> Text { `{"uncertainty":8,"unit":` + json.quote(unit) + "}" }
@@ -68,7 +66,7 @@ const lengths: List<(Text, Unit)> = [
 fn expect_one_meaning(text: Str) {
   length = lengths.first_where(((spelling, _)) => spelling == text).map(((_, unit)) => unit)
   other = UnitName.of(text).map(name => Unit.other(name))
-  expect read_unit(text) == if text.is_empty() { none } else { length else other }
+  expect Unit.read(text) == if text.is_empty() { none } else { length else other }
   expect open_unit("other:{text}") == other
   if not text.starts_with("other:") { expect open_unit(text) == length }
 }
