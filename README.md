@@ -199,6 +199,10 @@ An `Inspection` has a `serial`, a `verdict` and `entries`, which you can read bu
 - Converting changes no verdict on a size that can be written exactly, in nine places, in both units. An inch is 25.4 mm.
 - However many conversions it's been through, a `spec_limit` is the drawing's, rounded inward just once.
 
+**Typed and saved units**
+- Each spelling of a length above gives that length, and no other text gives one, whether it's typed or it's a saved unit's text. The text that's saved for a length reads back as that length. That JSON, bytes and CSV carry that text is only tested.
+- Any other typed unit keeps its very name, and gives none just if it's empty or can't be a unit's name.
+
 **Reports**
 
 These proofs cover which limit or reading goes where, and its flag. That text and CSV show a number's digits correctly is only tested, and so are the names of units, and JSON's keys and words.

@@ -3,7 +3,7 @@
 
 import ./guardband {
   Characteristic, Fraction, Gauge, Limits, Measure, Plan, Reading, Refusal, Resolution, Rule,
-  Serial, Tolerance, Unit,
+  Serial, Tolerance, Unit, UnitName,
 }
 
 // Whatever the rule and the gauge, an operator never passes a reading that's off the drawing.
@@ -131,6 +131,31 @@ pub proof fn only_the_size_matters(
 
   claim tighten_with(tolerance, a, rule) == tighten_with(tolerance, b, rule)
   claim widen_with(tolerance, a, fraction) == widen_with(tolerance, b, fraction)
+}
+
+// A length is the same unit, and so gives the same limits, whether it's typed, saved or written in
+// a program.
+pub proof fn a_length_has_one_meaning(text: Str, unit: Unit) {
+  require unit is not :other(_)
+
+  spec is_its_name = match unit {
+    :m => text == "m"
+    :mm => text == "mm"
+    :um => text == "um" or text == "\u{b5}m" or text == "\u{3bc}m"
+    :inch => text == "in" or text == "inch"
+    :thou => text == "thou"
+    :other(_) => false
+  }
+
+  claim (Unit.read(text) == unit) == is_its_name
+  claim (Unit.from_stand_in(text) == unit) == is_its_name
+  claim Unit.from_stand_in(unit.stand_in()) == unit
+}
+
+// A typed unit that isn't a length keeps its very name, and only a name that's bad is refused.
+pub proof fn no_typed_unit_is_renamed(text: Str) {
+  claim if Unit.read(text) is some(:other(name)) { name == text }
+  claim (Unit.read(text) is none) == (text.is_empty() or UnitName.of(text) is none)
 }
 
 // Converting never takes a limit further out, even by less than either unit can show. So a widened
