@@ -47,8 +47,8 @@ A typed unit is a length if it's `m`, `mm`, `um`, `µm`, `in`, `inch` or `thou`.
 
 | Call | What it does |
 |-|-|
-| `limits.judge(reading)` | Returns `:accept`, `:reject` or `:accept_for_characterization`. A reading at a limit passes. |
-| `limits.rounded_to(resolution)` | Rounds inward to numbers that the gauge can show. |
+| `limits.judge(reading)` | Returns `:accept`, `:reject` or `:accept_for_characterization`. A reading at a limit passes. **The reading is in the limits' unit,** which may not be the gauge's. |
+| `limits.rounded_to(resolution)` | Rounds inward to numbers that the gauge can show. **The resolution is in the limits' unit** too. |
 | `limits.in_unit(unit)` | Converts to another unit of length, rounding inward. |
 | `"{limits}"`, `limits.to_json()`, `limits.to_csv()` | Write a line, an object or a row for each limit. |
 

@@ -2,7 +2,7 @@
 
 part of guardband
 
-// The smallest step that a gauge shows, such as 0.001.
+// The smallest step that a gauge shows, such as 0.001, in the limits' unit.
 pub type Resolution = Measure where it > 0
 
 // Moves each limit inward to the nearest number that the gauge can show, and adds that distance to
