@@ -116,14 +116,15 @@ A fraction above 1 is refused as `:too_far_outside`, so 50 typed for 50% gives n
 
 In JSON and CSV, a widened limit's `mode` is `characterization` in place of `production`. A limit's `value` is a bare number, so if you write a report of your own, print the limit and not its value.
 
-To forbid the call, put this in your project's package.stet. No program of the project that makes the call will then build, even if it does so through another package, and whatever name this package was added under.
+To forbid the call, put this in your project's package.stet. No program of the project that makes the call will then build, even if it does so through another package, and whatever name this package was added under. Only a package that you mark `trusted` may need more, as described below.
 ```text
 limits
   nobody may use other opt-outs
   nobody may use quality/guardband.widen_for_characterization
 ```
 - **The first line forbids more than this call.** It covers Stet's opt-outs, which are the calls that turn off a safe default, such as `system.any_path`, and those of your other packages. To allow one again, name it in a line of its own in the same block, such as `only src/main may use system.any_path`. The marked call stays forbidden.
-- **The second line is for packages that you mark `trusted`,** since Stet lets those off the first. It covers just the name that it gives. So if you trust a package, repeat that line for each name that this one has in your package.stet, such as `lab/guardband`. If none of them is `quality/guardband`, change the line to one that's there, or nothing will build.
+- **The second line is for packages that you mark `trusted`,** since Stet lets those off the first. It covers just the name that it gives. So if you trust a package, repeat that line for each name that this one has in your package.stet, such as `lab/guardband`.
+- If your package.stet has no `quality/guardband`, put a name that it does have in the second line, or nothing will build.
 - A block with a path, such as `limits src/main.stet`, covers only the programs there. If your project has such blocks, add the lines to each one, and give every program that needs the ban a block.
 
 ## Inspecting a whole part
