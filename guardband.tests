@@ -1,38 +1,34 @@
-const shaft = Tolerance { lower: 9.95, upper: 10.05, unit: :mm }
-const micrometer = Gauge { uncertainty: 0.008 }
-
-fn Limits.values(self) -> (Measure?, Measure?) { (@lower?.value, @upper?.value) }
-fn Limits.bands(self) -> (Measure?, Measure?) { (@lower?.band, @upper?.band) }
+import ./tests/helpers { bands, micrometer, shaft, unitless_gauge, values }
 
 test "each limit moves inward by a fraction of the uncertainty" {
   limits = tighten(shaft, micrometer, :fraction(0.75))
-  expect limits.values() == (9.956, 10.044)
-  expect limits.bands() == (0.006, 0.006)
+  expect values(limits) == (9.956, 10.044)
+  expect bands(limits) == (0.006, 0.006)
 }
 
 test "a fraction of zero, or a perfect gauge, leaves the spec limits" {
-  expect tighten(shaft, micrometer, :fraction(0)).values() == (9.95, 10.05)
-  expect tighten(shaft, Gauge { uncertainty: 0 }, :fraction(3)).values() == (9.95, 10.05)
+  expect values(tighten(shaft, micrometer, :fraction(0))) == (9.95, 10.05)
+  expect values(tighten(shaft, Gauge { uncertainty: 0 }, :fraction(3))) == (9.95, 10.05)
 }
 
 test "a one-sided tolerance gets one limit" {
   flatness = Tolerance { upper: 0.05, unit: :mm }
-  expect tighten(flatness, micrometer, :fraction(1)).values() == (none, 0.042)
+  expect values(tighten(flatness, micrometer, :fraction(1))) == (none, 0.042)
 
   cold_start = Tolerance { lower: -40, unit: :other("°C") }
-  expect tighten(cold_start, Gauge { uncertainty: 0.5 }, :fraction(1)).values() == (-39.5, none)
+  expect values(tighten(cold_start, Gauge { uncertainty: 0.5 }, :fraction(1))) == (-39.5, none)
 }
 
 test "a band that needs more than nine places is rounded up" {
   limits = tighten(shaft, Gauge { uncertainty: 0.000000001 }, :fraction(0.01))
-  expect limits.values() == (9.950000001, 10.049999999)
+  expect values(limits) == (9.950000001, 10.049999999)
 }
 
 test "bands that meet or cross are refused" {
   expect tighten(shaft, Gauge { uncertainty: each(0.05, 0.06) }, :fraction(1)) fails :window_closed
 
   limits = tighten(shaft, Gauge { uncertainty: 0.049999999 }, :fraction(1))
-  expect limits.values() == (9.999999999, 10.000000001)
+  expect values(limits) == (9.999999999, 10.000000001)
 }
 
 test "a tolerance that makes no sense is refused" {
@@ -46,7 +42,7 @@ test "the largest numbers are handled, or refused for the right reason" {
   largest = Measure.units(Int.max_value())
   widest = Tolerance { lower: Measure.units(Int.min_value()), upper: largest, unit: :m }
   worst = Gauge { uncertainty: largest }
-  expect tighten(widest, worst, :fraction(1)).values() == (-0.000000001, 0)
+  expect values(tighten(widest, worst, :fraction(1))) == (-0.000000001, 0)
   expect tighten(widest, worst, :fraction(9_000_000_000)) fails :window_closed
   expect tighten(Tolerance { lower: 1, unit: :m }, worst, :fraction(1)) fails :out_of_range
 }
@@ -60,12 +56,12 @@ test "a target risk gives the band that the normal distribution calls for" {
     (0.000000000000000001, 0.035029162),
   )
 
-  expect tighten(shaft, micrometer, :false_accept_risk(target)).bands() == (band, band)
+  expect bands(tighten(shaft, micrometer, :false_accept_risk(target))) == (band, band)
 }
 
 test "a larger coverage factor means a smaller band for the same risk" {
   gauge = Gauge { uncertainty: 0.008, coverage_factor: 3 }
-  expect tighten(shaft, gauge, :false_accept_risk(0.02)).bands() == (0.005476664, 0.005476664)
+  expect bands(tighten(shaft, gauge, :false_accept_risk(0.02))) == (0.005476664, 0.005476664)
 }
 
 test "the coverage factor counts in a one-sided tolerance too" {
@@ -73,8 +69,8 @@ test "the coverage factor counts in a one-sided tolerance too" {
     each((1, 0.016429992), (1.96, 0.008382649), (3, 0.005476664))
   gauge = Gauge { uncertainty: 0.008, coverage_factor }
   rule = Rule.false_accept_risk(0.02)
-  expect tighten(Tolerance { lower: 1, unit: :mm }, gauge, rule).bands() == (band, none)
-  expect tighten(Tolerance { upper: 1, unit: :mm }, gauge, rule).bands() == (none, band)
+  expect bands(tighten(Tolerance { lower: 1, unit: :mm }, gauge, rule)) == (band, none)
+  expect bands(tighten(Tolerance { upper: 1, unit: :mm }, gauge, rule)) == (none, band)
 }
 
 type ReferenceBand = (Measure?, Uncertainty, CoverageFactor, Risk, Measure, Int)
@@ -103,16 +99,16 @@ test "floating point never makes a band too narrow, or much too wide" {
 test "in a narrow tolerance, the risk beyond the far limit counts too" {
   rule = Rule.false_accept_risk(0.02)
   one_sided = Tolerance { upper: 10.05, unit: :mm }
-  expect tighten(one_sided, Gauge { uncertainty: 0.04 }, rule).bands() == (none, 0.041074979)
-  expect tighten(shaft, Gauge { uncertainty: 0.04 }, rule).bands() == (0.041859559, 0.041859559)
+  expect bands(tighten(one_sided, Gauge { uncertainty: 0.04 }, rule)) == (none, 0.041074979)
+  expect bands(tighten(shaft, Gauge { uncertainty: 0.04 }, rule)) == (0.041859559, 0.041859559)
 
   // Two one-sided bands would leave a window here, but even its middle is too risky.
-  expect tighten(one_sided, Gauge { uncertainty: 0.043 }, rule).bands() == (none, 0.044155602)
+  expect bands(tighten(one_sided, Gauge { uncertainty: 0.043 }, rule)) == (none, 0.044155602)
   expect tighten(shaft, Gauge { uncertainty: 0.043 }, rule) fails :window_closed
 }
 
 test "a perfect gauge needs no band for any risk" {
-  expect tighten(shaft, Gauge { uncertainty: 0 }, :false_accept_risk(0.000001)).bands() == (0, 0)
+  expect bands(tighten(shaft, Gauge { uncertainty: 0 }, :false_accept_risk(0.000001))) == (0, 0)
 }
 
 test "a risk's band that's too large for a Measure is refused" {
@@ -132,8 +128,8 @@ test "a stricter risk never gives a smaller band" (uncertainty: u32, a: Risk, b:
 
 test "the marked call moves each limit outward, and flags it" {
   limits = widen_for_characterization(shaft, micrometer, 0.5)
-  expect limits.values() == (9.946, 10.054)
-  expect limits.bands() == (-0.004, -0.004)
+  expect values(limits) == (9.946, 10.054)
+  expect bands(limits) == (-0.004, -0.004)
   expect limits.lower?.is_characterization == true and limits.upper?.is_characterization == true
   expect not tighten(shaft, micrometer, :fraction(0.5)).is_characterization()
 }
@@ -141,7 +137,7 @@ test "the marked call moves each limit outward, and flags it" {
 test "widening is rounded down, and a limit that doesn't move is still flagged" {
   flatness = Tolerance { upper: 0.05, unit: :mm }
   limits = widen_for_characterization(flatness, Gauge { uncertainty: 0.000000001 }, 0.99)
-  expect limits.values() == (none, 0.05) and limits.is_characterization()
+  expect values(limits) == (none, 0.05) and limits.is_characterization()
 }
 
 test "widening doesn't rescue a tolerance that's out of order" {
@@ -151,9 +147,9 @@ test "widening doesn't rescue a tolerance that's out of order" {
 
 test "widening goes up to one uncertainty, and tightening goes further" {
   limits = widen_for_characterization(shaft, micrometer, 1)
-  expect limits.values() == (9.942, 10.058)
+  expect values(limits) == (9.942, 10.058)
   expect limits.lower?.is_characterization == true and limits.upper?.is_characterization == true
-  expect tighten(shaft, micrometer, :fraction(3)).values() == (9.974, 10.026)
+  expect values(tighten(shaft, micrometer, :fraction(3))) == (9.974, 10.026)
 }
 
 test "widening by a fraction above 1 is refused, whatever the uncertainty" {
@@ -182,34 +178,34 @@ test "characterization limits flag every reading that they pass" {
 
 test "rounding to a resolution moves each limit inward, and adds to its band" {
   limits = tighten(shaft, micrometer, :false_accept_risk(0.02)).rounded_to(0.001)
-  expect limits.values() == (9.959, 10.041) and limits.bands() == (0.009, 0.009)
+  expect values(limits) == (9.959, 10.041) and bands(limits) == (0.009, 0.009)
   expect limits.rounded_to(0.001) == limits
 }
 
 test "negative limits are rounded inward too" {
   freezer = Tolerance { lower: -25, upper: -15, unit: :other("°C") }
   limits = tighten(freezer, Gauge { uncertainty: 0.6 }, :fraction(1))
-  expect limits.rounded_to(0.5).values() == (-24, -16)
+  expect values(limits.rounded_to(0.5)) == (-24, -16)
 }
 
 test "rounding that closes the window, or goes out of range, is refused" {
   expect tighten(shaft, micrometer, :fraction(1)).rounded_to(each(0.1, 3)) fails :window_closed
 
-  huge = tighten(Tolerance { lower: 9_000_000_000, unit: :m }, micrometer, :fraction(1))
+  huge = tighten(Tolerance { lower: 9_000_000_000, unit: :m }, unitless_gauge, :fraction(1))
   expect huge.rounded_to(1_000_000_000) fails :out_of_range
 }
 
 test "a coarse gauge gets limits if it can show two readings in the window" {
-  limits = tighten(Tolerance { lower: 10, upper: 20, unit: :um }, micrometer, :fraction(1))
+  limits = tighten(Tolerance { lower: 10, upper: 20, unit: :um }, unitless_gauge, :fraction(1))
   (resolution, lower, upper): (Resolution, Measure, Measure) =
     each((1, 11, 19), (2, 12, 18), (2.5, 12.5, 17.5), (6, 12, 18))
-  expect limits.rounded_to(resolution).values() == (lower, upper)
+  expect values(limits.rounded_to(resolution)) == (lower, upper)
   expect limits.rounded_to(5) fails :window_closed
 }
 
 test "a widened limit keeps its flag, even if rounding takes it back to the spec limit" {
   limits = widen_for_characterization(shaft, micrometer, 1).rounded_to(0.01)
-  expect limits.values() == (9.95, 10.05) and limits.is_characterization()
+  expect values(limits) == (9.95, 10.05) and limits.is_characterization()
 }
 
 test "rounding changes no verdict on a reading that the gauge can show" (thousandths: u8) {
@@ -219,53 +215,55 @@ test "rounding changes no verdict on a reading that the gauge can show" (thousan
 }
 
 test "each unit of length has its standard size" {
-  inch = tighten(Tolerance { upper: 1, unit: :inch }, micrometer, :fraction(0))
+  inch = tighten(Tolerance { upper: 1, unit: :inch }, unitless_gauge, :fraction(0))
   (unit, size): (Unit, Measure) = each((:m, 0.0254), (:mm, 25.4), (:um, 25_400), (:thou, 1000))
-  expect inch.in_unit(unit).values() == (none, size)
+  expect values(inch.in_unit(unit)) == (none, size)
   expect inch.in_unit(unit).in_unit(:inch) == inch
 }
 
 test "a conversion that isn't exact rounds inward" {
   // 9.958 mm is 0.3920472440… in, and 10.042 mm is 0.3953543307… in.
   limits = tighten(shaft, micrometer, :fraction(1)).in_unit(:inch)
-  expect limits.values() == (0.392047245, 0.39535433) and limits.unit == :inch
-  expect limits.in_unit(:mm).values() == (9.958000023, 10.041999982)
+  expect values(limits) == (0.392047245, 0.39535433) and limits.unit == :inch
+  expect values(limits.in_unit(:mm)) == (9.958000023, 10.041999982)
 }
 
 test "converting there and back shows the drawing's spec limits, and the whole band" {
   bore = Tolerance { lower: 11.98, upper: 12.02, unit: :mm }
   limits = tighten(bore, Gauge { uncertainty: 0.005 }, :fraction(1)).in_unit(:inch).in_unit(:mm)
   expect (limits.lower?.spec_limit, limits.upper?.spec_limit) == (11.98, 12.02)
-  expect limits.values() == (11.985000008, 12.014999998)
-  expect limits.bands() == (0.005000008, 0.005000002)
+  expect values(limits) == (11.985000008, 12.014999998)
+  expect bands(limits) == (0.005000008, 0.005000002)
 }
 
 test "a widened limit keeps its flag in another unit" {
   limits = widen_for_characterization(shaft, micrometer, 1).in_unit(:um)
-  expect limits.values() == (9942, 10_058) and limits.bands() == (-8, -8)
+  expect values(limits) == (9942, 10_058) and bands(limits) == (-8, -8)
   expect limits.is_characterization()
 }
 
 test "only lengths are converted" {
-  torque = tighten(Tolerance { lower: 20, unit: :other("N·m") }, micrometer, :fraction(1))
+  torque = tighten(Tolerance { lower: 20, unit: :other("N·m") }, unitless_gauge, :fraction(1))
   expect torque.in_unit(each(:mm, :other("lbf·ft"))) fails :not_a_length
   expect torque.in_unit(:other("N·m")) == torque
   expect tighten(shaft, micrometer, :fraction(1)).in_unit(:other("N·m")) fails :not_a_length
 }
 
 test "a conversion that closes the window, or goes out of range, is refused" {
-  tiny = tighten(Tolerance { lower: 0.0001, upper: 0.0002, unit: :um }, micrometer, :fraction(0))
+  tiny =
+    tighten(Tolerance { lower: 0.0001, upper: 0.0002, unit: :um }, unitless_gauge, :fraction(0))
   expect tiny.in_unit(:m) fails :window_closed
 
-  long = tighten(Tolerance { upper: 10_000, unit: :m }, micrometer, :fraction(0))
+  long = tighten(Tolerance { upper: 10_000, unit: :m }, unitless_gauge, :fraction(0))
   expect long.in_unit(:um) fails :out_of_range
 }
 
 test "a conversion that would make the spec limits meet or cross is refused" {
   tiny = Tolerance { lower: 0.0001, upper: each(0.0002, 0.001), unit: :um }
-  expect widen_for_characterization(tiny, micrometer, 1).in_unit(:m) fails :spec_out_of_order
+  expect widen_for_characterization(tiny, unitless_gauge, 1).in_unit(:m) fails :spec_out_of_order
 
-  enough = widen_for_characterization(Tolerance { ..tiny, upper: 0.002 }, micrometer, 1).in_unit(:m)
+  enough =
+    widen_for_characterization(Tolerance { ..tiny, upper: 0.002 }, unitless_gauge, 1).in_unit(:m)
   expect (enough.lower?.spec_limit, enough.upper?.spec_limit) == (0.000000001, 0.000000002)
 }
 
@@ -307,10 +305,10 @@ test "a unit's name can't push the mark onto another line, or hide it" {
 
 test "JSON gives each limit's mode" {
   flatness = Tolerance { upper: 0.05, unit: :inch }
-  expect tighten(flatness, micrometer, :fraction(1)).to_json()
+  expect tighten(flatness, unitless_gauge, :fraction(1)).to_json()
     == `[{"side":"upper","value":0.042000000,"spec_limit":0.050000000,"band":0.008000000,`
       + `"unit":"in","mode":"production"}]`
-  expect widen_for_characterization(flatness, micrometer, 1).to_json()
+  expect widen_for_characterization(flatness, unitless_gauge, 1).to_json()
     == `[{"side":"upper","value":0.058000000,"spec_limit":0.050000000,"band":-0.008000000,`
       + `"unit":"in","mode":"characterization"}]`
 }
@@ -331,14 +329,14 @@ test "CSV gives each limit's mode" {
 }
 
 test "CSV starts with the byte order mark that Excel needs to show a unit such as N·m" {
-  torque = tighten(Tolerance { upper: 20, unit: :other("N·m") }, micrometer, :fraction(1))
+  torque = tighten(Tolerance { upper: 20, unit: :other("N·m") }, unitless_gauge, :fraction(1))
   expect torque.to_csv()
     == "\u{feff}side,value,spec_limit,band,unit,mode\r\nupper,19.992,20,0.008,N·m,production\r\n"
 }
 
 test "a unit's name can't shift a CSV row's cells, or run as a formula" {
   tolerance = Tolerance { upper: 1, unit: :other(`=A1,"production"`) }
-  rows = csv.rows(widen_for_characterization(tolerance, micrometer, 1).to_csv(), ',')
+  rows = csv.rows(widen_for_characterization(tolerance, unitless_gauge, 1).to_csv(), ',')
   expect rows[1] == ["upper", "1.008", "1", "-0.008", `'=A1,"production"`, "characterization"]
 }
 
@@ -347,9 +345,9 @@ test "a limit that's alone has its flag in every report, in every unit" {
   tolerance = each(Tolerance { lower: 1, unit }, Tolerance { upper: 1, unit })
   is_widened = each(false, true)
   limits = if is_widened {
-    widen_for_characterization(tolerance, micrometer, 1)
+    widen_for_characterization(tolerance, unitless_gauge, 1)
   } else {
-    tighten(tolerance, micrometer, :fraction(1))
+    tighten(tolerance, unitless_gauge, :fraction(1))
   }
 
   mode = if is_widened { "characterization" } else { "production" }
@@ -374,9 +372,9 @@ test "after any conversions, every report flags the limits just if they were wid
 ) {
   tolerance = Tolerance { lower: -1, upper: 2, unit }
   var limits = if is_widened {
-    widen_for_characterization(tolerance, micrometer, 1)
+    widen_for_characterization(tolerance, unitless_gauge, 1)
   } else {
-    tighten(tolerance, micrometer, :fraction(1))
+    tighten(tolerance, unitless_gauge, :fraction(1))
   }
 
   // A conversion that's refused leaves the caller with the limits that it had.

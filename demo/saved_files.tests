@@ -1,6 +1,5 @@
 import guardband { Measure }
-
-const shaft = Tolerance { lower: 9.95, upper: 10.05, unit: :mm }
+import /tests/helpers { shaft }
 
 test "a tolerance or a gauge opens from JSON" {
   expect read_tolerance(`{"lower":9.95,"upper":10.05,"unit":"mm"}`) == shaft

@@ -1,7 +1,6 @@
 // Tolerances that end at zero, such as flatness, with only the names that an importer sees.
 import guardband { Gauge, Measure, Refusal, Rule, Tolerance }
-
-const micrometer = Gauge { uncertainty: 0.008 }
+import ./helpers { micrometer, unitless_gauge }
 
 fn at_most(upper: Measure) -> Tolerance { Tolerance { upper, unit: :mm, ends_at_zero: true } }
 
@@ -73,7 +72,7 @@ test "the marked call doesn't move the zero" {
 
 test "converting a widened limit's spec limit to zero is refused" {
   tolerance = Tolerance { upper: 0.0001, unit: :um, ends_at_zero: true }
-  limits = guardband.widen_for_characterization(tolerance, micrometer, 1)
+  limits = guardband.widen_for_characterization(tolerance, unitless_gauge, 1)
   expect limits.upper?.value == 0.0081
   expect limits.in_unit(:m) fails :spec_out_of_order
 }

@@ -1,18 +1,6 @@
 // Gauges that have a unit of their own, with only the names that an importer sees.
-import guardband {
-  CoverageFactor, Gauge, Limits, Measure, Risk, Rule, Tolerance, Uncertainty, Unit,
-}
-
-const shaft = Tolerance { lower: 9.95, upper: 10.05, unit: :mm }
-const pin = Tolerance { lower: 0.498, upper: 0.502, unit: :inch }
-const flatness = Tolerance { upper: 0.05, unit: :mm, ends_at_zero: true }
-const torque = Tolerance { lower: 12, unit: :other("N·m") }
-
-const micrometer = Gauge { uncertainty: 8, unit: :um }
-const wrench = Gauge { uncertainty: 0.5, unit: :other("N·m") }
-
-fn values(limits: Limits) -> (Measure?, Measure?) { (limits.lower?.value, limits.upper?.value) }
-fn bands(limits: Limits) -> (Measure?, Measure?) { (limits.lower?.band, limits.upper?.band) }
+import guardband { CoverageFactor, Gauge, Measure, Risk, Rule, Tolerance, Uncertainty, Unit }
+import ./helpers { bands, flatness, micrometer, pin, shaft, torque, values, wrench }
 
 test "an uncertainty in micrometers gives limits and bands in the tolerance's unit" {
   limits = guardband.tighten(shaft, micrometer, :fraction(1))

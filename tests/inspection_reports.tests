@@ -2,7 +2,7 @@
 import csv
 import guardband { Measure, Name, Reading, Serial }
 import json
-import ./shaft { good_readings }
+import ./helpers { good_readings, plan_named, plan_with, shaft_plan, widened_diameter }
 
 const study_readings: List<Reading> = [
   Reading { name: "diameter", value: 10.052, unit: :mm },
@@ -11,7 +11,7 @@ const study_readings: List<Reading> = [
 ]
 
 test "the text has the verdict, and then a line for each finding" {
-  expect "{shaft.plan().inspect("SN-1", good_readings)}" == """
+  expect "{shaft_plan().inspect("SN-1", good_readings)}" == """
     part SN-1: accept
     diameter: 10.042 mm accept
     diameter: 9958 um accept
@@ -22,7 +22,7 @@ test "the text has the verdict, and then a line for each finding" {
 
 test "a missing reading has no value, and the unit of its limits" {
   readings = good_readings[1..] + [Reading { name: "diameter", value: 10.05, unit: :mm }]
-  inspection = shaft.plan().inspect("SN-1", readings)
+  inspection = shaft_plan().inspect("SN-1", readings)
   expect "{inspection}".lines().last() == "torque: missing"
   expect inspection.to_csv().lines().last() == "SN-1,torque,,N·m,missing,production,incomplete"
   expect inspection.to_json().ends_with(
@@ -32,7 +32,7 @@ test "a missing reading has no value, and the unit of its limits" {
 }
 
 test "the first line and a flagged characteristic's lines are marked, whatever the verdict" {
-  plan = shaft.plan_with(shaft.widened_diameter())
+  plan = plan_with(widened_diameter())
   expect "{plan.inspect("SN-1", study_readings)}" == """
     part SN-1: hold [CHARACTERIZATION ONLY]
     diameter: 10.052 mm accept_for_characterization [CHARACTERIZATION ONLY]
@@ -49,13 +49,13 @@ test "the first line and a flagged characteristic's lines are marked, whatever t
 }
 
 test "a finding that's printed alone keeps its mark" {
-  plan = shaft.plan_with(shaft.widened_diameter())
+  plan = plan_with(widened_diameter())
   inspection = plan.inspect("SN-1", [Reading { name: "diameter", value: 1, unit: :inch }])
   expect "{inspection.entries[0]}" == "diameter: 1 in reject [CHARACTERIZATION ONLY]"
 }
 
 test "each row of the CSV has its characteristic's mode, and the part's verdict" {
-  expect shaft.plan_with(shaft.widened_diameter()).inspect("SN-1", study_readings).to_csv()
+  expect plan_with(widened_diameter()).inspect("SN-1", study_readings).to_csv()
     == "\u{feff}part,name,reading,unit,finding,mode,verdict\r\n"
       + "SN-1,diameter,10.052,mm,accept_for_characterization,characterization,hold\r\n"
       + "SN-1,flatness,0.045,mm,hold,production,hold\r\n"
@@ -63,7 +63,7 @@ test "each row of the CSV has its characteristic's mode, and the part's verdict"
 }
 
 test "so does each object of the JSON" {
-  expect shaft.plan_with(shaft.widened_diameter()).inspect("SN-1", study_readings).to_json()
+  expect plan_with(widened_diameter()).inspect("SN-1", study_readings).to_json()
     == `[{"part":"SN-1","name":"diameter","reading":10.052000000,"unit":"mm",`
       + `"finding":"accept_for_characterization","mode":"characterization","verdict":"hold"},`
       + `{"part":"SN-1","name":"flatness","reading":0.045000000,"unit":"mm",`
@@ -73,32 +73,32 @@ test "so does each object of the JSON" {
 }
 
 test "a serial or a name can't shift a CSV row's cells, or run as a formula" {
-  plan = shaft.plan_named([`Ø10, "A"`])
+  plan = plan_named([`Ø10, "A"`])
   inspection = plan.inspect("=1+1", [Reading { name: `Ø10, "A"`, value: 10, unit: :mm }])
   expect inspection.to_csv().starts_with("\u{feff}")
   expect csv.rows(inspection.to_csv(), ',')[1]
     == ["'=1+1", `Ø10, "A"`, "10", "mm", "accept", "production", "accept"]
   expect json.parse(inspection.to_json()).root().item(0).at("part").text() == "=1+1"
-  expect csv.rows(shaft.plan_named(["@A1"]).inspect("1", []).to_csv(), ',')[1][1] == "'@A1"
+  expect csv.rows(plan_named(["@A1"]).inspect("1", []).to_csv(), ',')[1][1] == "'@A1"
 }
 
 test "a serial or a name that looks like a number or a date is left as it's given" {
   (serial, name): (Serial, Name) = each(("007", "3-4"), ("3-4", "007"))
-  plan = shaft.plan_named([name])
+  plan = plan_named([name])
   expect csv.rows(plan.to_csv(), ',')[1][0] == name
   expect csv.rows(plan.inspect(serial, []).to_csv(), ',')[1][..2] == [serial, name]
 }
 
 test "a negative reading is a number in the CSV, with no guard against formulas" {
   inspection =
-    shaft.plan().inspect("SN-1", [Reading { name: "flatness", value: -0.001, unit: :mm }])
+    shaft_plan().inspect("SN-1", [Reading { name: "flatness", value: -0.001, unit: :mm }])
   expect csv.rows(inspection.to_csv(), ',')[2]
     == ["SN-1", "flatness", "-0.001", "mm", "reject", "production", "reject"]
 }
 
 test "readings that are just alike each have their own line" {
   again = Reading { name: "a", value: 10, unit: :mm }
-  expect "{shaft.plan_named(["a"]).inspect("1", [again, again])}"
+  expect "{plan_named(["a"]).inspect("1", [again, again])}"
     == "part 1: accept\na: 10 mm accept\na: 10 mm accept"
 }
 
@@ -109,7 +109,7 @@ test "every report gives back each reading, whatever the name and the serial" (
 ) {
   if values.is_empty() { return }
   readings = values.map(value => Reading { name, value, unit: :thou })
-  inspection = shaft.plan_named([name]).inspect(serial, readings)
+  inspection = plan_named([name]).inspect(serial, readings)
   lines = "{inspection}".lines()
   rows = csv.rows(inspection.to_csv(), ',')
   report = json.parse(inspection.to_json())

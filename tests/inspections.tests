@@ -1,8 +1,10 @@
 // Findings and verdicts, with only the names that an importer sees.
 import guardband {
-  Finding, Gauge, InspectionRefusal, Measure, Name, Plan, Reading, Serial, Tolerance, Unit,
+  Finding, InspectionRefusal, Measure, Name, Plan, Reading, Serial, Tolerance, Unit,
 }
-import ./shaft { good_readings }
+import ./helpers {
+  good_readings, micrometer, plan_with, shaft_plan, tightened_diameter, widened_diameter,
+}
 
 fn reading(name: Name, value: Measure, unit: Unit) -> Reading { Reading { name, value, unit } }
 
@@ -13,7 +15,7 @@ fn finding(plan: Plan, name: Name, value: Measure, unit: Unit) -> Finding? {
 }
 
 test "findings are in the plan's order, with each reading as it was given" {
-  inspection = shaft.plan().inspect("SN-1", good_readings)
+  inspection = shaft_plan().inspect("SN-1", good_readings)
   expect inspection.serial == "SN-1" and inspection.verdict == :accept
   expect inspection.entries.all(entry => entry.finding == :accept)
   expect inspection.entries.map(entry => reading(entry.name, entry.reading else -1, entry.unit))
@@ -22,8 +24,8 @@ test "findings are in the plan's order, with each reading as it was given" {
 
 test "a reading in a guardband holds the part, unless something wasn't measured" {
   readings = good_readings + [reading("diameter", each(10.05, 9.95), :mm)]
-  expect shaft.plan().inspect("SN-1", readings).verdict == :hold
-  expect shaft.plan().inspect("SN-1", readings[1..]).verdict == :incomplete
+  expect shaft_plan().inspect("SN-1", readings).verdict == :hold
+  expect shaft_plan().inspect("SN-1", readings[1..]).verdict == :incomplete
 }
 
 test "a reading that's off the drawing rejects the part, even if something wasn't measured" {
@@ -34,17 +36,17 @@ test "a reading that's off the drawing rejects the part, even if something wasn'
   )
 
   readings = good_readings + [bad]
-  expect shaft.plan().inspect("SN-1", readings[each(0, 1)..]).verdict == :reject
+  expect shaft_plan().inspect("SN-1", readings[each(0, 1)..]).verdict == :reject
 }
 
 test "with no readings, every characteristic is missing" {
-  inspection = shaft.plan().inspect("SN-1", [])
+  inspection = shaft_plan().inspect("SN-1", [])
   expect inspection.verdict == :incomplete and inspection.entries.size == 3
   expect inspection.entries.all(entry => entry.finding == :missing and entry.reading is none)
 }
 
 test "a length in another unit is compared exactly, however large it is" {
-  plan = shaft.plan()
+  plan = shaft_plan()
   expect finding(plan, "diameter", 0.39535433, :inch) == :accept
   expect finding(plan, "diameter", 0.395354331, :inch) == :hold
   expect finding(plan, "diameter", 10_042.000000001, :um) == :hold
@@ -55,20 +57,20 @@ test "a length in another unit is compared exactly, however large it is" {
 test "what isn't a length has a guardband too" {
   (value, expected): (Measure, Finding) =
     each((12.5, :accept), (12.499999999, :hold), (12, :hold), (11.999999999, :reject))
-  expect finding(shaft.plan(), "torque", value, :other("N·m")) == expected
+  expect finding(shaft_plan(), "torque", value, :other("N·m")) == expected
 }
 
 test "converted limits pass what they show, and hold what's within the limits as drawn" {
-  inches = shaft.tightened_diameter().in_unit(:inch)
+  inches = tightened_diameter().in_unit(:inch)
   expect (inches.upper?.value, inches.upper?.spec_limit) == (0.39535433, 0.395669291)
 
-  plan = shaft.plan_with(inches)
+  plan = plan_with(inches)
   expect finding(plan, "diameter", each(9.95, 9.958, 10.042, 10.05), :mm) == :hold
   expect finding(plan, "diameter", each(9.949999999, 10.050000001), :mm) == :reject
 }
 
 test "flagged limits never give a part a plain accept" {
-  plan = shaft.plan_with(shaft.widened_diameter())
+  plan = plan_with(widened_diameter())
   inspection = plan.inspect("SN-1", good_readings)
   expect inspection.verdict == :accept_for_characterization and inspection.is_characterization()
   expect finding(plan, "diameter", each(9.946, 10.054), :mm) == :accept_for_characterization
@@ -76,7 +78,7 @@ test "flagged limits never give a part a plain accept" {
 }
 
 test "flagged limits that were rounded to inside the drawing can hold a reading" {
-  plan = shaft.plan_with(shaft.widened_diameter().rounded_to(0.02))
+  plan = plan_with(widened_diameter().rounded_to(0.02))
   expect finding(plan, "diameter", 10.04, :mm) == :accept_for_characterization
   expect finding(plan, "diameter", 10.05, :mm) == :hold
   expect finding(plan, "diameter", 10.052, :mm) == :reject
@@ -84,21 +86,21 @@ test "flagged limits that were rounded to inside the drawing can hold a reading"
 
 test "a reading below zero passes if the tolerance doesn't end there" {
   endless = Tolerance { upper: 0.05, unit: :mm }
-  plan = shaft.plan_with(guardband.tighten(endless, Gauge { uncertainty: 0.008 }, :fraction(1)))
+  plan = plan_with(guardband.tighten(endless, micrometer, :fraction(1)))
   expect finding(plan, "diameter", -1, :m) == :accept
 }
 
 test "the first bad reading refuses the inspection" {
   wrong = reading("torque", 13, :mm)
   unknown = reading("Diameter", 10, :mm)
-  expect shaft.plan().inspect("SN-1", [wrong, unknown]) fails :wrong_unit("torque")
-  expect shaft.plan().inspect("SN-1", [unknown, wrong]) fails :unknown_name("Diameter")
-  expect shaft.plan().inspect("SN-1", good_readings + [unknown]) fails :unknown_name("Diameter")
+  expect shaft_plan().inspect("SN-1", [wrong, unknown]) fails :wrong_unit("torque")
+  expect shaft_plan().inspect("SN-1", [unknown, wrong]) fails :unknown_name("Diameter")
+  expect shaft_plan().inspect("SN-1", good_readings + [unknown]) fails :unknown_name("Diameter")
 }
 
 test "only lengths can be compared in different units" {
-  expect finding(shaft.plan(), "torque", 13, :other("lbf·ft")) fails :wrong_unit("torque")
-  expect finding(shaft.plan(), "diameter", 10, :other("mm")) fails :wrong_unit("diameter")
+  expect finding(shaft_plan(), "torque", 13, :other("lbf·ft")) fails :wrong_unit("torque")
+  expect finding(shaft_plan(), "diameter", 10, :other("mm")) fails :wrong_unit("diameter")
 }
 
 test "a refusal prints the name at fault" {

@@ -1,25 +1,25 @@
 // Plans, with only the names that an importer sees.
 import csv
 import guardband { Characteristic, Name, Plan, PlanRefusal }
-import ./shaft
+import ./helpers { plan_named, plan_with, shaft_plan, tightened_diameter, widened_diameter }
 
 test "a plan keeps its characteristics in order" {
-  plan = shaft.plan()
+  plan = shaft_plan()
   expect plan.characteristics.map(characteristic => characteristic.name)
     == ["diameter", "flatness", "torque"]
-  expect plan.characteristics[0].limits == shaft.tightened_diameter()
+  expect plan.characteristics[0].limits == tightened_diameter()
 }
 
-test "a plan of nothing is refused" { expect shaft.plan_named([]) fails :empty_plan }
+test "a plan of nothing is refused" { expect plan_named([]) fails :empty_plan }
 
 test "the first name to appear a second time is refused, and printed" {
-  expect shaft.plan_named(["a", "b", "b", "a"]) fails :duplicate_name("b")
+  expect plan_named(["a", "b", "b", "a"]) fails :duplicate_name("b")
   expect "{PlanRefusal.duplicate_name("Ø10")}"
     == `the plan has more than one characteristic named "Ø10"`
 }
 
 test "names match exactly" {
-  expect shaft.plan_named(["é", "É", "é ", "e\u{301}"]).characteristics.size == 4
+  expect plan_named(["é", "É", "é ", "e\u{301}"]).characteristics.size == 4
 }
 
 test "typed text that's empty, or could hide a mark, isn't a name" {
@@ -28,7 +28,7 @@ test "typed text that's empty, or could hide a mark, isn't a name" {
 }
 
 test "a plan's text has a line for each limit, after its name" {
-  expect "{shaft.plan()}" == """
+  expect "{shaft_plan()}" == """
     diameter: lower limit 9.958 mm (spec 9.95, band 0.008)
     diameter: upper limit 10.042 mm (spec 10.05, band 0.008)
     flatness: upper limit 0.042 mm (spec 0.05, band 0.008)
@@ -37,7 +37,7 @@ test "a plan's text has a line for each limit, after its name" {
 }
 
 test "a plan's CSV has a row for each limit, with its name first" {
-  expect shaft.plan().to_csv()
+  expect shaft_plan().to_csv()
     == "\u{feff}name,side,value,spec_limit,band,unit,mode\r\n"
       + "diameter,lower,9.958,9.95,0.008,mm,production\r\n"
       + "diameter,upper,10.042,10.05,0.008,mm,production\r\n"
@@ -46,7 +46,7 @@ test "a plan's CSV has a row for each limit, with its name first" {
 }
 
 test "a plan's JSON has the objects of its limits, each with its name first" {
-  plan = shaft.plan_with(each(shaft.tightened_diameter(), shaft.widened_diameter()))
+  plan = plan_with(each(tightened_diameter(), widened_diameter()))
   objects = plan.characteristics.map(characteristic => {
     own = characteristic.limits.to_json().trim_prefix("[").trim_suffix("]")
     own.replace(`{`, `{"name":"` + characteristic.name + `",`)
@@ -56,7 +56,7 @@ test "a plan's JSON has the objects of its limits, each with its name first" {
 }
 
 test "a plan marks just its widened limits, however they were rounded or converted" {
-  plan = shaft.plan_with(shaft.widened_diameter().in_unit(:um).rounded_to(10))
+  plan = plan_with(widened_diameter().in_unit(:um).rounded_to(10))
   expect "{plan}" == """
     diameter: lower limit 9950 um (spec 9950, band 0) [CHARACTERIZATION ONLY]
     diameter: upper limit 10050 um (spec 10050, band 0) [CHARACTERIZATION ONLY]
@@ -69,6 +69,6 @@ test "a plan marks just its widened limits, however they were rounded or convert
 }
 
 test "a name can't shift the cells of a plan's CSV, or run as a formula" {
-  rows = csv.rows(shaft.plan_named([`=A1,"B"`]).to_csv(), ',')
+  rows = csv.rows(plan_named([`=A1,"B"`]).to_csv(), ',')
   expect rows[1] == [`'=A1,"B"`, "lower", "9.958", "9.95", "0.008", "mm", "production"]
 }

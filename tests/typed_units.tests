@@ -1,20 +1,20 @@
 // Units that are typed from a certificate, or saved as it spells them.
-import guardband { Gauge, Limits, Measure, Tolerance, Unit, UnitName }
+import guardband { Gauge, Tolerance, Unit, UnitName }
 import json
+import ./helpers { pin, shaft, torque, values }
 
 fn typed(text: Str) -> Unit { Unit.read(text) else panic("it's a unit's name") }
 
-fn values(limits: Limits) -> (Measure?, Measure?) { (limits.lower?.value, limits.upper?.value) }
-
 test "a shaft in a typed mm takes an uncertainty in micrometers, however they're typed" {
-  shaft = Tolerance { lower: 9.95, upper: 10.05, unit: typed("mm") }
+  tolerance = Tolerance { ..shaft, unit: typed("mm") }
   gauge = Gauge { uncertainty: 8, unit: typed(each("\u{b5}m", "\u{3bc}m", "um")) }
-  expect values(guardband.tighten(shaft, gauge, :fraction(1))) == (9.958, 10.042)
+  expect values(guardband.tighten(tolerance, gauge, :fraction(1))) == (9.958, 10.042)
 }
 
 test "a pin in a typed inch is reported as in" {
-  pin = Tolerance { lower: 0.498, upper: 0.502, unit: typed(each("inch", "in")) }
-  limits = guardband.tighten(pin, Gauge { uncertainty: 12.7, unit: typed("µm") }, :fraction(1))
+  tolerance = Tolerance { ..pin, unit: typed(each("inch", "in")) }
+  limits =
+    guardband.tighten(tolerance, Gauge { uncertainty: 12.7, unit: typed("µm") }, :fraction(1))
   expect "{limits}" == """
     lower limit 0.4985 in (spec 0.498, band 0.0005)
     upper limit 0.5015 in (spec 0.502, band 0.0005)
@@ -22,13 +22,13 @@ test "a pin in a typed inch is reported as in" {
 }
 
 test "a typed unit that isn't a length serves a tolerance in the same unit" {
-  torque = Tolerance { lower: 12, unit: typed("N·m") }
-  limits = guardband.tighten(torque, Gauge { uncertainty: 0.5, unit: typed("N·m") }, :fraction(1))
+  tolerance = Tolerance { ..torque, unit: typed("N·m") }
+  limits =
+    guardband.tighten(tolerance, Gauge { uncertainty: 0.5, unit: typed("N·m") }, :fraction(1))
   expect "{limits}" == "lower limit 12.5 N·m (spec 12, band 0.5)"
 }
 
 test "a typed unit isn't guessed at" {
-  shaft = Tolerance { lower: 9.95, upper: 10.05, unit: :mm }
   unit = typed(each("MM", "mil", "microns", " mm", "mm ", "inches", "other:mm"))
   expect guardband.tighten(shaft, Gauge { uncertainty: 8, unit }, :fraction(1)) fails :not_a_length
 }
