@@ -1,3 +1,4 @@
+// The two main calls, and how their limits judge a reading. Other subjects are in tests/.
 import ./tests/helpers { bands, micrometer, shaft, unitless_gauge, values }
 
 test "each limit moves inward by a fraction of the uncertainty" {
@@ -174,219 +175,4 @@ test "characterization limits flag every reading that they pass" {
   limits = widen_for_characterization(shaft, micrometer, 1)
   expect limits.judge(each(9.942, 10, 10.058)) == :accept_for_characterization
   expect limits.judge(each(9.941999999, 10.058000001)) == :reject
-}
-
-test "rounding to a resolution moves each limit inward, and adds to its band" {
-  limits = tighten(shaft, micrometer, :false_accept_risk(0.02)).rounded_to(0.001)
-  expect values(limits) == (9.959, 10.041) and bands(limits) == (0.009, 0.009)
-  expect limits.rounded_to(0.001) == limits
-}
-
-test "negative limits are rounded inward too" {
-  freezer = Tolerance { lower: -25, upper: -15, unit: :other("°C") }
-  limits = tighten(freezer, Gauge { uncertainty: 0.6 }, :fraction(1))
-  expect values(limits.rounded_to(0.5)) == (-24, -16)
-}
-
-test "rounding that closes the window, or goes out of range, is refused" {
-  expect tighten(shaft, micrometer, :fraction(1)).rounded_to(each(0.1, 3)) fails :window_closed
-
-  huge = tighten(Tolerance { lower: 9_000_000_000, unit: :m }, unitless_gauge, :fraction(1))
-  expect huge.rounded_to(1_000_000_000) fails :out_of_range
-}
-
-test "a coarse gauge gets limits if it can show two readings in the window" {
-  limits = tighten(Tolerance { lower: 10, upper: 20, unit: :um }, unitless_gauge, :fraction(1))
-  (resolution, lower, upper): (Resolution, Measure, Measure) =
-    each((1, 11, 19), (2, 12, 18), (2.5, 12.5, 17.5), (6, 12, 18))
-  expect values(limits.rounded_to(resolution)) == (lower, upper)
-  expect limits.rounded_to(5) fails :window_closed
-}
-
-test "a widened limit keeps its flag, even if rounding takes it back to the spec limit" {
-  limits = widen_for_characterization(shaft, micrometer, 1).rounded_to(0.01)
-  expect values(limits) == (9.95, 10.05) and limits.is_characterization()
-}
-
-test "rounding changes no verdict on a reading that the gauge can show" (thousandths: u8) {
-  exact = tighten(shaft, micrometer, :false_accept_risk(0.02))
-  reading = Measure.units(9_900_000_000 + Int(thousandths) * 1_000_000)
-  expect exact.rounded_to(0.001).judge(reading) == exact.judge(reading)
-}
-
-test "each unit of length has its standard size" {
-  inch = tighten(Tolerance { upper: 1, unit: :inch }, unitless_gauge, :fraction(0))
-  (unit, size): (Unit, Measure) = each((:m, 0.0254), (:mm, 25.4), (:um, 25_400), (:thou, 1000))
-  expect values(inch.in_unit(unit)) == (none, size)
-  expect inch.in_unit(unit).in_unit(:inch) == inch
-}
-
-test "a conversion that isn't exact rounds inward" {
-  // 9.958 mm is 0.3920472440… in, and 10.042 mm is 0.3953543307… in.
-  limits = tighten(shaft, micrometer, :fraction(1)).in_unit(:inch)
-  expect values(limits) == (0.392047245, 0.39535433) and limits.unit == :inch
-  expect values(limits.in_unit(:mm)) == (9.958000023, 10.041999982)
-}
-
-test "converting there and back shows the drawing's spec limits, and the whole band" {
-  bore = Tolerance { lower: 11.98, upper: 12.02, unit: :mm }
-  limits = tighten(bore, Gauge { uncertainty: 0.005 }, :fraction(1)).in_unit(:inch).in_unit(:mm)
-  expect (limits.lower?.spec_limit, limits.upper?.spec_limit) == (11.98, 12.02)
-  expect values(limits) == (11.985000008, 12.014999998)
-  expect bands(limits) == (0.005000008, 0.005000002)
-}
-
-test "a widened limit keeps its flag in another unit" {
-  limits = widen_for_characterization(shaft, micrometer, 1).in_unit(:um)
-  expect values(limits) == (9942, 10_058) and bands(limits) == (-8, -8)
-  expect limits.is_characterization()
-}
-
-test "only lengths are converted" {
-  torque = tighten(Tolerance { lower: 20, unit: :other("N·m") }, unitless_gauge, :fraction(1))
-  expect torque.in_unit(each(:mm, :other("lbf·ft"))) fails :not_a_length
-  expect torque.in_unit(:other("N·m")) == torque
-  expect tighten(shaft, micrometer, :fraction(1)).in_unit(:other("N·m")) fails :not_a_length
-}
-
-test "a conversion that closes the window, or goes out of range, is refused" {
-  tiny =
-    tighten(Tolerance { lower: 0.0001, upper: 0.0002, unit: :um }, unitless_gauge, :fraction(0))
-  expect tiny.in_unit(:m) fails :window_closed
-
-  long = tighten(Tolerance { upper: 10_000, unit: :m }, unitless_gauge, :fraction(0))
-  expect long.in_unit(:um) fails :out_of_range
-}
-
-test "a conversion that would make the spec limits meet or cross is refused" {
-  tiny = Tolerance { lower: 0.0001, upper: each(0.0002, 0.001), unit: :um }
-  expect widen_for_characterization(tiny, unitless_gauge, 1).in_unit(:m) fails :spec_out_of_order
-
-  enough =
-    widen_for_characterization(Tolerance { ..tiny, upper: 0.002 }, unitless_gauge, 1).in_unit(:m)
-  expect (enough.lower?.spec_limit, enough.upper?.spec_limit) == (0.000000001, 0.000000002)
-}
-
-test "the text report has a line for each limit" {
-  expect "{tighten(shaft, micrometer, :fraction(1))}" == """
-    lower limit 9.958 mm (spec 9.95, band 0.008)
-    upper limit 10.042 mm (spec 10.05, band 0.008)
-    """
-
-  torque =
-    tighten(Tolerance { lower: 20, unit: :other("N·m") }, Gauge { uncertainty: 10 }, :fraction(1))
-  expect "{torque}" == "lower limit 30 N·m (spec 20, band 10)"
-  expect torque.lower is some(limit) and "{limit}" == "30"
-}
-
-test "each widened limit is marked in text, even when it's printed alone" {
-  limits = widen_for_characterization(shaft, micrometer, 1)
-  expect "{limits}" == """
-    lower limit 9.942 mm (spec 9.95, band -0.008) [CHARACTERIZATION ONLY]
-    upper limit 10.058 mm (spec 10.05, band -0.008) [CHARACTERIZATION ONLY]
-    """
-
-  expect limits.upper is some(limit) and "{limit}" == "10.058 [CHARACTERIZATION ONLY]"
-}
-
-test "each unit is written under its own name" {
-  (unit, name): (Unit, Str) =
-    each((:m, "m"), (:mm, "mm"), (:um, "um"), (:inch, "in"), (:thou, "thou"), (:other("kg"), "kg"))
-  expect "{unit}" == name
-}
-
-test "a number in a report reads back exactly" (measure: Measure) {
-  expect Measure.read(shortest(measure)) == measure
-}
-
-test "a unit's name can't push the mark onto another line, or hide it" {
-  expect UnitName.of(each("mm\n", "mm\r", "mm\u{1b}[8m", "mm\u{202e}", "mm\u{2028}")) is none
-}
-
-test "JSON gives each limit's mode" {
-  flatness = Tolerance { upper: 0.05, unit: :inch }
-  expect tighten(flatness, unitless_gauge, :fraction(1)).to_json()
-    == `[{"side":"upper","value":0.042000000,"spec_limit":0.050000000,"band":0.008000000,`
-      + `"unit":"in","mode":"production"}]`
-  expect widen_for_characterization(flatness, unitless_gauge, 1).to_json()
-    == `[{"side":"upper","value":0.058000000,"spec_limit":0.050000000,"band":-0.008000000,`
-      + `"unit":"in","mode":"characterization"}]`
-}
-
-test "CSV gives each limit's mode" {
-  expect tighten(shaft, micrometer, :fraction(1)).to_csv().lines() == [
-    "side,value,spec_limit,band,unit,mode",
-    "lower,9.958,9.95,0.008,mm,production",
-    "upper,10.042,10.05,0.008,mm,production",
-  ]
-
-  // The writer quotes a row that has a minus sign, so these are compared as cells.
-  expect csv.rows(widen_for_characterization(shaft, micrometer, 1).to_csv(), ',') == [
-    ["side", "value", "spec_limit", "band", "unit", "mode"],
-    ["lower", "9.942", "9.95", "-0.008", "mm", "characterization"],
-    ["upper", "10.058", "10.05", "-0.008", "mm", "characterization"],
-  ]
-}
-
-test "CSV starts with the byte order mark that Excel needs to show a unit such as N·m" {
-  torque = tighten(Tolerance { upper: 20, unit: :other("N·m") }, unitless_gauge, :fraction(1))
-  expect torque.to_csv()
-    == "\u{feff}side,value,spec_limit,band,unit,mode\r\nupper,19.992,20,0.008,N·m,production\r\n"
-}
-
-test "a unit's name can't shift a CSV row's cells, or run as a formula" {
-  tolerance = Tolerance { upper: 1, unit: :other(`=A1,"production"`) }
-  rows = csv.rows(widen_for_characterization(tolerance, unitless_gauge, 1).to_csv(), ',')
-  expect rows[1] == ["upper", "1.008", "1", "-0.008", `'=A1,"production"`, "characterization"]
-}
-
-test "a limit that's alone has its flag in every report, in every unit" {
-  unit: Unit = each(:m, :mm, :um, :inch, :thou, :other("N·m"), :other(""), :other("production"))
-  tolerance = each(Tolerance { lower: 1, unit }, Tolerance { upper: 1, unit })
-  is_widened = each(false, true)
-  limits = if is_widened {
-    widen_for_characterization(tolerance, unitless_gauge, 1)
-  } else {
-    tighten(tolerance, unitless_gauge, :fraction(1))
-  }
-
-  mode = if is_widened { "characterization" } else { "production" }
-  expect "{limits}".lines().map(line => line.ends_with(" [CHARACTERIZATION ONLY]")) == [is_widened]
-  expect csv.rows(limits.to_csv(), ',').map(row => row[5]) == ["mode", mode]
-  expect limits.to_json().ends_with(`"mode":"` + mode + `"}]`)
-}
-
-type Conversion = rounded_to(u16) | in_unit(Unit)
-
-fn Conversion.apply(self, limits: Limits) -> Limits {
-  match self {
-    :rounded_to(step) => limits.rounded_to(Measure.units(Int(step) + 1))
-    :in_unit(unit) => limits.in_unit(unit)
-  }
-}
-
-test "after any conversions, every report flags the limits just if they were widened" (
-  unit: Unit,
-  is_widened: Bool,
-  conversions: List<Conversion>,
-) {
-  tolerance = Tolerance { lower: -1, upper: 2, unit }
-  var limits = if is_widened {
-    widen_for_characterization(tolerance, unitless_gauge, 1)
-  } else {
-    tighten(tolerance, unitless_gauge, :fraction(1))
-  }
-
-  // A conversion that's refused leaves the caller with the limits that it had.
-  for conversion in conversions {
-    limits = conversion.apply(limits) catch _ { continue }
-  }
-
-  mode = if is_widened { "characterization" } else { "production" }
-  expect "{limits}".lines().map(line => line.ends_with(" [CHARACTERIZATION ONLY]"))
-    == [is_widened, is_widened]
-  expect csv.rows(limits.to_csv(), ',').map(row => row[5]) == ["mode", mode, mode]
-
-  report = json.parse(limits.to_json())
-  expect report.root().item(each(0, 1)).at("mode").text() == mode
 }
