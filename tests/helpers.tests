@@ -1,5 +1,7 @@
 // The drawings, gauges and plans that the tests share. This file has no tests of its own.
+import bytes { Bytes }
 import guardband { Characteristic, Gauge, Limits, Measure, Name, Plan, Reading, Tolerance }
+import json { Json }
 
 pub const shaft = Tolerance { lower: 9.95, upper: 10.05, unit: :mm }
 pub const pin = Tolerance { lower: 0.498, upper: 0.502, unit: :inch }
@@ -11,6 +13,11 @@ pub const wrench = Gauge { uncertainty: 0.5, unit: :other("N·m") }
 
 // Its uncertainty is 0.008 of whatever unit the tolerance is in.
 pub const unitless_gauge = Gauge { uncertainty: 0.008 }
+
+// A program's own record that holds a gauge.
+pub data Instrument { gauge: Gauge }
+
+pub Instrument is Json, Bytes
 
 pub fn values(limits: Limits) -> (Measure?, Measure?) { (limits.lower?.value, limits.upper?.value) }
 pub fn bands(limits: Limits) -> (Measure?, Measure?) { (limits.lower?.band, limits.upper?.band) }

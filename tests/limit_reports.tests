@@ -29,12 +29,6 @@ test "each widened limit is marked in text, even when it's printed alone" {
   expect limits.upper is some(limit) and "{limit}" == "10.058 [CHARACTERIZATION ONLY]"
 }
 
-test "each unit is written under its own name" {
-  (unit, name): (Unit, Str) =
-    each((:m, "m"), (:mm, "mm"), (:um, "um"), (:inch, "in"), (:thou, "thou"), (:other("kg"), "kg"))
-  expect "{unit}" == name
-}
-
 test "a unit's name can't push the mark onto another line, or hide it" {
   expect UnitName.of(each("mm\n", "mm\r", "mm\u{1b}[8m", "mm\u{202e}", "mm\u{2028}")) is none
 }

@@ -1,14 +1,12 @@
-// A program may keep its gauges in files of its own, in any format.
-import bytes { Bytes }
+// A program may keep its gauges in files of its own, in any format. units.tests has the spellings
+// of their units, and demo/saved_files.tests has README.md's readers.
+import bytes
 import codec
 import csv { Csv }
 import format
-import guardband { Gauge, Unit }
-import json { Json }
-
-data Instrument { gauge: Gauge }
-
-Instrument is Json, Bytes
+import guardband { Gauge }
+import json
+import ./helpers { Instrument }
 
 test "a gauge that was saved before gauges had units still opens" {
   saved = Instrument { gauge: Gauge { uncertainty: 0.008 } }
@@ -23,30 +21,6 @@ test "any gauge reads back with its unit" (gauge: Gauge) {
   saved = Instrument { gauge }
   expect json.decode<Instrument>(json.encode(saved)) == saved
   expect bytes.try_decode<Instrument>(bytes.encode(saved)) == saved
-}
-
-fn read_with_unit(spelling: Str) -> Instrument? {
-  json.try_decode<Instrument>(`{"gauge":{"uncertainty":8,"unit":` + json.quote(spelling) + "}}")
-}
-
-test "each unit is saved under its own name" {
-  (unit, spelling): (Unit, Str) = each(
-    (:m, "m"),
-    (:mm, "mm"),
-    (:um, "um"),
-    (:inch, "in"),
-    (:thou, "thou"),
-    (:other("N·m"), "other:N·m"),
-    (:other("mm"), "other:mm"),
-  )
-
-  saved = Instrument { gauge: Gauge { uncertainty: 8, unit } }
-  expect json.encode(saved).ends_with(`"unit":"` + spelling + `"}}`)
-  expect read_with_unit(spelling) == saved
-}
-
-test "a saved unit that's misspelled is refused, and not taken for the tolerance's" {
-  expect read_with_unit(each("", "microns", "MM", "other:mm\n")) is none
 }
 
 data Row is Csv { id: Text, gauge: format.Flat<Gauge> }

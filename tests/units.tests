@@ -1,7 +1,7 @@
-// Units that are typed from a certificate, or saved as it spells them.
+// How units are spelled when they're typed, printed or saved.
 import guardband { Gauge, Tolerance, Unit, UnitName }
 import json
-import ./helpers { pin, shaft, torque, values }
+import ./helpers { Instrument, pin, shaft, torque, values }
 
 fn typed(text: Str) -> Unit { Unit.read(text) else panic("it's a unit's name") }
 
@@ -37,7 +37,33 @@ test "empty text, or text that can't be a unit's name, gives none" {
   expect Unit.read(each("", "mm\n")) is none
 }
 
+test "each unit is printed under its own name" {
+  (unit, name): (Unit, Str) =
+    each((:m, "m"), (:mm, "mm"), (:um, "um"), (:inch, "in"), (:thou, "thou"), (:other("kg"), "kg"))
+  expect "{unit}" == name
+}
+
 fn saved_gauge(unit: Str) -> Text { `{"uncertainty":8,"unit":` + json.quote(unit) + "}" }
+
+fn open_instrument(unit: Str) -> Instrument? {
+  json.try_decode<Instrument>(`{"gauge":` + saved_gauge(unit) + "}")
+}
+
+test "each unit is saved under its own name" {
+  (unit, spelling): (Unit, Str) = each(
+    (:m, "m"),
+    (:mm, "mm"),
+    (:um, "um"),
+    (:inch, "in"),
+    (:thou, "thou"),
+    (:other("N·m"), "other:N·m"),
+    (:other("mm"), "other:mm"),
+  )
+
+  saved = Instrument { gauge: Gauge { uncertainty: 8, unit } }
+  expect json.encode(saved).ends_with(`"unit":"` + spelling + `"}}`)
+  expect open_instrument(spelling) == saved
+}
 
 test "a saved gauge in µm or inch opens, and is saved again with the usual spelling" {
   (spelling, usual) = each(("\u{b5}m", "um"), ("\u{3bc}m", "um"), ("inch", "in"))
@@ -45,9 +71,10 @@ test "a saved gauge in µm or inch opens, and is saved again with the usual spel
   expect json.parse(saved_again).at("unit").text() == usual
 }
 
-test "any other saved unit still needs its prefix" {
-  text = saved_gauge(each("MM", "microns", "N·m"))
-  expect json.decode_strict<Gauge>(text) fails json.Error { path: "unit", .. }
+test "a saved unit that's misspelled or lacks its prefix is refused, and not taken for none" {
+  unit = each("", "MM", "microns", "N·m", "other:mm\n")
+  expect json.decode_strict<Gauge>(saved_gauge(unit)) fails json.Error { path: "unit", .. }
+  expect open_instrument(unit) is none
 }
 
 const lengths: List<(Text, Unit)> = [
