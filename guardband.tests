@@ -176,3 +176,19 @@ test "characterization limits flag every reading that they pass" {
   expect limits.judge(each(9.942, 10, 10.058)) == :accept_for_characterization
   expect limits.judge(each(9.941999999, 10.058000001)) == :reject
 }
+
+test "each refusal says its cause in words" {
+  (refusal, words): (Refusal, Str) = each(
+    (:no_spec_limit, "the tolerance has neither a lower nor an upper limit"),
+    (:spec_out_of_order, "the spec limits are out of order, or don't agree with an end at zero"),
+    (:window_closed, "no window is left between the accept limits"),
+    (:out_of_range, "a limit or a band is too large, so use a larger unit"),
+    (:not_a_length, "only units of length can be converted"),
+    (
+      :too_far_outside,
+      "limits can be widened by one uncertainty at most, which is a fraction of 1",
+    ),
+  )
+
+  expect "{refusal}" == words
+}

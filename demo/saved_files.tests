@@ -1,5 +1,5 @@
-import guardband { Measure }
-import /tests/helpers { shaft }
+import guardband { Characteristic, Measure, Name, Plan }
+import /tests/helpers { micrometer, shaft, values }
 
 test "a tolerance or a gauge opens from JSON" {
   expect read_tolerance(`{"lower":9.95,"upper":10.05,"unit":"mm"}`) == shaft
@@ -18,6 +18,59 @@ test "a tolerance with a misspelled key is refused" {
 test "a gauge with a misspelled key is refused" {
   text = each(`{"uncertainty":8,"unit":"um","k":1}`, `{"uncertainty":0.008,"Unit":"mm"}`)
   expect read_gauge(text) fails json.Error { .. }
+}
+
+test "a gauge with a number that's out of range, or a tolerance with no unit, is refused" {
+  text = each(`{"uncertainty":-8,"unit":"um"}`, `{"uncertainty":8,"coverage_factor":0}`)
+  expect read_gauge(text) fails json.Error { .. }
+  expect read_tolerance(`{"lower":9.95,"upper":10.05}`) fails json.Error { .. }
+}
+
+test "a tolerance that's out of order opens, and is refused when it's tightened" {
+  backward = read_tolerance(`{"lower":10.05,"upper":9.95,"unit":"mm"}`)
+  expect guardband.tighten(backward, micrometer, :fraction(1)) fails :spec_out_of_order
+}
+
+test "a limit that's null is no limit" {
+  tolerance = read_tolerance(`{"lower":null,"upper":10.05,"unit":"mm"}`)
+  expect tolerance.lower is none
+  expect values(guardband.tighten(tolerance, micrometer, :fraction(1))) == (none, 10.042)
+}
+
+test "a CSV of features and a saved gauge make a plan" {
+  gauge = read_gauge(`{"uncertainty":12.7,"unit":"µm"}`)
+  features = read_csv<Feature>("""
+    name,lower,upper,unit,ends_at_zero
+    bore,0.498,0.502,inch,false
+    flatness,,0.05,mm,true
+    """)
+
+  plan = Plan.new(features.map(feature => Characteristic {
+    name: Name.of(feature.name) else panic("it's a name"),
+    limits: guardband.tighten(feature.tolerance.value, gauge, :fraction(1)),
+  }))
+
+  expect "{plan}" == """
+    bore: lower limit 0.4985 in (spec 0.498, band 0.0005)
+    bore: upper limit 0.5015 in (spec 0.502, band 0.0005)
+    flatness: upper limit 0.0373 mm (spec 0.05, band 0.0127)
+    """
+}
+
+test "a spreadsheet's CSV opens, whatever the order of its columns" {
+  text = "\u{feff}unit,id,coverage_factor,uncertainty\r\nmm,A,2,0.008\r\n"
+  expect read_csv<Instrument>(text).map(row => row.gauge.value)
+    == [Gauge { uncertainty: 0.008, coverage_factor: 2, unit: :mm }]
+}
+
+test "a CSV with no coverage factor, a row that's cut short or a repeated column is refused" {
+  text = each(
+    "id,uncertainty,coverage_factor,unit\nA,0.008,,mm\n",
+    "id,uncertainty,coverage_factor,unit\nA,0.008,2\n",
+    "id,uncertainty,coverage_factor,unit,unit\nA,0.008,2,mm,mm\n",
+  )
+
+  expect read_csv<Instrument>(text) fails _
 }
 
 // The accept limit that each instrument gives for an upper limit of 50 µm.

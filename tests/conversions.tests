@@ -66,6 +66,16 @@ test "converting there and back shows the drawing's spec limits, and the whole b
   expect bands(limits) == (0.005000008, 0.005000002)
 }
 
+test "limits can be converted and then rounded, unless that closes the window" {
+  limits = guardband.tighten(shaft, micrometer, :fraction(1)).in_unit(:thou)
+  expect "{limits.rounded_to(0.5)}" == """
+    lower limit 392.5 thou (spec 391.732283465, band 0.767716535)
+    upper limit 395 thou (spec 395.669291338, band 0.669291338)
+    """
+
+  expect limits.rounded_to(5) fails :window_closed
+}
+
 test "a widened limit keeps its flag in another unit" {
   limits = guardband.widen_for_characterization(shaft, micrometer, 1).in_unit(:um)
   expect values(limits) == (9942, 10_058) and bands(limits) == (-8, -8)

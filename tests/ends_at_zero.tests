@@ -1,5 +1,5 @@
 // Tolerances that end at zero, such as flatness, with only the names that an importer sees.
-import guardband { Gauge, Measure, Refusal, Rule, Tolerance }
+import guardband { Characteristic, Gauge, Measure, PartVerdict, Plan, Reading, Rule, Tolerance }
 import ./helpers { micrometer, unitless_gauge }
 
 fn at_most(upper: Measure) -> Tolerance { Tolerance { upper, unit: :mm, ends_at_zero: true } }
@@ -70,6 +70,26 @@ test "the marked call doesn't move the zero" {
   expect limits.rounded_to(0.01) fails :window_closed
 }
 
+test "an inspection by widened limits passes readings from zero to the limit, and is marked" {
+  limits = guardband.widen_for_characterization(at_most(0.05), micrometer, 1)
+  expect limits.upper?.value == 0.058
+
+  (value, printed, verdict): (Measure, Str, PartVerdict) = each(
+    (0, "0", :accept_for_characterization),
+    (58, "58", :accept_for_characterization),
+    (58.001, "58.001", :reject),
+    (-0.001, "-0.001", :reject),
+  )
+
+  plan = Plan.new([Characteristic { name: "flatness", limits }])
+  inspection = plan.inspect("SN-1", [Reading { name: "flatness", value, unit: :um }])
+  expect inspection.verdict == verdict
+  expect "{inspection}" == """
+    part SN-1: {verdict.name} [CHARACTERIZATION ONLY]
+    flatness: {printed} um {verdict.name} [CHARACTERIZATION ONLY]
+    """
+}
+
 test "converting a widened limit's spec limit to zero is refused" {
   tolerance = Tolerance { upper: 0.0001, unit: :um, ends_at_zero: true }
   limits = guardband.widen_for_characterization(tolerance, unitless_gauge, 1)
@@ -103,9 +123,4 @@ test "an end at zero isn't a spec limit" {
     micrometer,
     each(1, 50),
   ) fails :no_spec_limit
-}
-
-test "the words for spec limits that are out of order cover an end at zero" {
-  expect "{Refusal.spec_out_of_order}"
-    == "the spec limits are out of order, or don't agree with an end at zero"
 }

@@ -1,9 +1,10 @@
 // Findings and verdicts, with only the names that an importer sees.
 import guardband {
-  Finding, InspectionRefusal, Measure, Name, Plan, Reading, Serial, Tolerance, Unit,
+  Characteristic, Finding, Gauge, InspectionRefusal, Measure, Name, Plan, Reading, Serial,
+  Tolerance, Unit,
 }
 import ./helpers {
-  good_readings, micrometer, plan_with, shaft_plan, tightened_diameter, widened_diameter,
+  good_readings, micrometer, plan_with, shaft_plan, tightened_diameter, values, widened_diameter,
 }
 
 fn reading(name: Name, value: Measure, unit: Unit) -> Reading { Reading { name, value, unit } }
@@ -58,6 +59,22 @@ test "what isn't a length has a guardband too" {
   (value, expected): (Measure, Finding) =
     each((12.5, :accept), (12.499999999, :hold), (12, :hold), (11.999999999, :reject))
   expect finding(shaft_plan(), "torque", value, :other("N·m")) == expected
+}
+
+test "limits that are below zero accept, hold and reject as any others do" {
+  celsius = Unit.other("°C")
+  freezer = Tolerance { lower: -25, upper: -15, unit: celsius }
+  limits = guardband.tighten(freezer, Gauge { uncertainty: 0.6, unit: celsius }, :fraction(1))
+  expect values(limits) == (-24.4, -15.6)
+
+  plan = Plan.new([Characteristic { name: "air", limits }])
+  readings: List<Reading> = [reading("air", -24.4, celsius), reading("air", -15, celsius)]
+  held = plan.inspect("SN-1", readings)
+  expect held.entries.map(entry => entry.finding) == [:accept, :hold] and held.verdict == :hold
+
+  rejected = plan.inspect("SN-1", readings + [reading("air", -25.1, celsius)])
+  expect rejected.entries.map(entry => entry.finding) == [:accept, :hold, :reject]
+  expect rejected.verdict == :reject
 }
 
 test "converted limits pass what they show, and hold what's within the limits as drawn" {

@@ -9,7 +9,10 @@ test "a plan keeps its characteristics in order" {
   expect plan.characteristics[0].limits == tightened_diameter()
 }
 
-test "a plan of nothing is refused" { expect plan_named([]) fails :empty_plan }
+test "a plan of nothing is refused" {
+  expect plan_named([]) fails :empty_plan
+  expect "{PlanRefusal.empty_plan}" == "the plan has no characteristics"
+}
 
 test "the first name to appear a second time is refused, and printed" {
   expect plan_named(["a", "b", "b", "a"]) fails :duplicate_name("b")
