@@ -117,20 +117,6 @@ pub fn Limits.in_unit(self, unit: Unit) -> Limits fails Refusal uses nothing {
   Limits.from_drafts(lower, upper, unit, @ends_at_zero, @is_characterization())
 }
 
-type Nanometers = Int where 1 <= it <= 1_000_000_000
-
-table nanometers(unit: Unit) -> Nanometers? {
-  :m        => 1_000_000_000
-  :mm       => 1_000_000
-  :um       => 1_000
-  :inch     => 25_400_000
-  :thou     => 25_400
-  :other(_) => none
-}
-
-// What to multiply by to put every length in one unit. Other units are never converted.
-fn scale_of(unit: Unit) -> Nanometers { nanometers(unit) else 1 }
-
 // Whether both have limits on the same sides, with the same flag and from the same drawing.
 spec fn Limits.is_like(self, other: Limits) -> Bool {
   @lower?.is_characterization == other.lower?.is_characterization

@@ -4,6 +4,7 @@
 
 pub module
 
+part units
 part limits
 part conversions
 part reports
@@ -20,45 +21,6 @@ import json { Json }
 import ./risk
 
 must not panic
-
-// A reading, a limit or a band. It's an exact decimal, so 10.05 means just what the drawing says.
-pub type Measure = Decimal(9)
-
-// `other` is for anything that isn't a length, as in `:other("N·m")`.
-pub type Unit = m | mm | um | inch | thou | other(UnitName)
-
-// A line break or a terminal's escape code in a name could hide part of a report.
-pub type UnitName = Text where not it.chars.any(c => c.is_unsafe_to_print())
-
-// Reads a typed unit, such as "µm" or "N·m". Nothing is guessed, so "MM" is a unit that isn't a
-// length. Returns none if the text is empty, or can't be a unit's name.
-pub fn Unit.read(text: Str) -> Unit? uses nothing {
-  if text.is_empty() { return none }
-  length_spelled(text) else :other(try UnitName.of(text))
-}
-
-// A µ may be the micro sign or the Greek letter, which look alike.
-table length_spelled(text: Str) -> Unit? {
-  "m"                             => :m
-  "mm"                            => :mm
-  "um" or "\u{b5}m" or "\u{3bc}m" => :um
-  "in" or "inch"                  => :inch
-  "thou"                          => :thou
-  else                            => none
-}
-
-// How a unit is spelled in a program's own files, which couldn't hold a Gauge without this. The
-// prefix keeps `:other("mm")` apart from `:mm`.
-pub Unit is StandIn {
-  fn stand_in(self) -> Text {
-    if self is :other(name) { "other:{name}" } else { "{self}" }
-  }
-
-  fn from_stand_in(take text: Text) -> Unit? {
-    if text.strip_prefix("other:") is some(name) { return :other(try UnitName.of(name)) }
-    length_spelled(text)
-  }
-}
 
 // The spec limits on a drawing. A one-sided tolerance leaves one of them out.
 pub data Tolerance is Json {
@@ -228,7 +190,7 @@ pub restricted fn widen_for_characterization(
 
 // An uncertainty in a tolerance's unit, as `size / scale` of a Measure's units. Nine places may not
 // hold it, and rounding it would leave an error for the rule to multiply.
-data ExactUncertainty { size: WideUnits, scale: Nanometers }
+data ExactUncertainty { size: ScaledSteps, scale: Nanometers }
 
 fn Gauge.uncertainty_in(self, unit: Unit) -> ExactUncertainty fails Refusal {
   own_unit = @unit else unit

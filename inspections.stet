@@ -125,10 +125,6 @@ pub fn Inspection.is_characterization(self) -> Bool {
   @entries.any(entry => entry.is_characterization)
 }
 
-fn are_comparable(a: Unit, b: Unit) -> Bool {
-  a == b or (nanometers(a) is not none and nanometers(b) is not none)
-}
-
 fn Characteristic.entry_for(self, reading: Reading) -> Entry {
   Entry {
     name: @name,
@@ -168,9 +164,7 @@ fn Limits.finding_for(self, value: Measure, unit: Unit) -> Finding {
   }
 }
 
-fn scaled(value: Measure, unit: Unit) -> WideUnits { i128(value.units) * scale_of(unit) }
-
-fn is_within(size: WideUnits, lower: WideUnits?, upper: WideUnits?) -> Bool {
+fn is_within(size: ScaledSteps, lower: ScaledSteps?, upper: ScaledSteps?) -> Bool {
   if lower is some(low) and size < low { return false }
   if upper is some(high) and size > high { return false }
   true

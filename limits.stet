@@ -9,9 +9,9 @@ pub type Limit {
   pub readonly band: Measure,
   // Whether this limit came from `widen_for_characterization`.
   pub readonly is_characterization: Bool,
-  // The drawing's limit, times the `scale_of` its unit. `spec_limit` is this rounded inward, so
-  // that the errors of several conversions can't add up.
-  exact_spec_limit: WideUnits,
+  // The drawing's limit, which no conversion changes. `spec_limit` is this rounded inward, so that
+  // the errors of several conversions can't add up.
+  exact_spec_limit: ScaledSteps,
 }
 
 pub Limit is Equal
@@ -75,11 +75,8 @@ pub fn Limits.judge(self, reading: Measure) -> Verdict uses nothing {
   if @is_characterization() { :accept_for_characterization } else { :accept }
 }
 
-// A count of a Measure's smallest steps, with room for an answer that's too large to be a Measure.
-type WideUnits = i128 where -(1 << 100) <= it <= 1 << 100
-
 // A limit that hasn't been checked yet.
-data Draft { value: WideUnits, spec_limit: WideUnits, exact_spec_limit: WideUnits }
+data Draft { value: WideSteps, spec_limit: WideSteps, exact_spec_limit: ScaledSteps }
 
 fn Draft.moved(spec_limit: Measure, unit: Unit, distance: i128) -> Draft {
   require -(1 << 99) <= distance <= 1 << 99
@@ -87,7 +84,7 @@ fn Draft.moved(spec_limit: Measure, unit: Unit, distance: i128) -> Draft {
   Draft {
     value: distance + spec_limit.units,
     spec_limit: spec_limit.units,
-    exact_spec_limit: i128(spec_limit.units) * scale_of(unit),
+    exact_spec_limit: scaled(spec_limit, unit),
   }
 }
 

@@ -2,7 +2,8 @@
 
 part of guardband
 
-// A characteristic's name. Two names match only if they're spelled exactly alike.
+// A characteristic's name. Two names match only if they're spelled exactly alike. It's a
+// UnitName because reports print it too, so it mustn't hold anything that could hide the mark.
 pub type Name = UnitName where not it.is_empty()
 
 pub data Characteristic { name: Name, limits: Limits }

@@ -6,19 +6,6 @@ part of guardband
 
 const characterization_mark = " [CHARACTERIZATION ONLY]"
 
-pub Unit is Shown {
-  fn text(self) -> Text {
-    match self {
-      :m => "m"
-      :mm => "mm"
-      :um => "um"
-      :inch => "in"
-      :thou => "thou"
-      :other(name) => name
-    }
-  }
-}
-
 pub Limit is Shown {
   // The limit's value, as in "9.958" or "9.942 [CHARACTERIZATION ONLY]".
   fn text(self) -> Text uses nothing {
