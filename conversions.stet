@@ -117,6 +117,13 @@ pub fn Limits.in_unit(self, unit: Unit) -> Limits fails Refusal uses nothing {
   Limits.from_drafts(lower, upper, unit, @ends_at_zero, @is_characterization())
 }
 
+fn ceil_div(dividend: i128, divisor: Int) -> i128 {
+  require divisor > 0
+
+  quotient = dividend.floor_div(divisor)
+  if dividend.floor_mod(divisor) == 0 { quotient } else { quotient + 1 }
+}
+
 // Whether both have limits on the same sides, with the same flag and from the same drawing.
 spec fn Limits.is_like(self, other: Limits) -> Bool {
   @lower?.is_characterization == other.lower?.is_characterization

@@ -154,21 +154,3 @@ fn Draft.finish(self, band: i128, is_characterization: Bool) -> Limit fails Refu
 fn to_measure(units: i128) -> Measure fails Refusal {
   Measure.units(Int.of(units) else fail :out_of_range)
 }
-
-spec fn Limits.is_for(self, tolerance: Tolerance) -> Bool {
-  @lower?.spec_limit == tolerance.lower
-    and @upper?.spec_limit == tolerance.upper
-    and @unit == tolerance.unit
-    and @ends_at_zero == tolerance.ends_at_zero
-    and (if @lower is some(limit) { limit.is_exact_in(@unit) })
-    and (if @upper is some(limit) { limit.is_exact_in(@unit) })
-}
-
-spec fn Limit.is_exact_in(self, unit: Unit) -> Bool {
-  @exact_spec_limit == @spec_limit.units * scale_of(unit)
-}
-
-spec fn Limits.has_bands_of(self, units: Int) -> Bool {
-  (if @lower is some(limit) { limit.band.units == units })
-    and (if @upper is some(limit) { limit.band.units == units })
-}
