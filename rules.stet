@@ -21,8 +21,13 @@ pub type Risk = Probability where 0 < it < 0.5
 pub type Rule = fraction(Fraction) | false_accept_risk(Risk)
 
 fn band_for_risk(tolerance: Tolerance, standard_deviation: F64, target: Risk) -> Int? {
+  // `check_tolerance` has seen to this, so the width can't be negative.
+  proved require if tolerance.lower is some(lower) and tolerance.upper is some(upper) {
+    lower < upper
+  }
+
   if tolerance.lower is some(lower) and tolerance.upper is some(upper) {
-    width = u64((i128(upper.units) - lower.units).abs())
+    width = u64(i128(upper.units) - lower.units)
     risk.smallest_band(F64(target), standard_deviation, width)
   } else {
     risk.smallest_band(F64(target), standard_deviation, none)
