@@ -21,6 +21,7 @@ part inspections
 
 // Text, JSON and CSV.
 part reports
+part limit_reports
 part plan_reports
 part inspection_reports
 

@@ -1,4 +1,4 @@
-// Lemmas that show that the reports can be split back into their lines and cells.
+// Lemmas that show that the text reports can be split back into their lines.
 
 part of guardband
 
