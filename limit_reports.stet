@@ -7,7 +7,7 @@ part of guardband
 pub Limit is Shown {
   // The limit's value, as in "9.958" or "9.942 [CHARACTERIZATION ONLY]".
   fn text(self) -> Text uses nothing {
-    claim result == shortest(@value) + mark_for(self)
+    claim result == shortest(@value) + mark_if(@is_characterization)
 
     marked(shortest(@value), @is_characterization)
   }
@@ -16,61 +16,48 @@ pub Limit is Shown {
 pub Limits is Shown {
   // A line for each limit, as in "lower limit 9.958 mm (spec 9.95, band 0.008)".
   fn text(self) -> Text uses nothing {
+    spec expected = @expected_rows(none)
     claim if @is_characterization() { result.ends_with(characterization_mark) }
-    claim result.lines().size == @limit_count()
-    claim if @lower is some(limit) { result.lines()[0] == line_for(limit, "lower", @unit) }
-    claim if @upper is some(limit) {
-      result.lines()[@limit_count() - 1] == line_for(limit, "upper", @unit)
-    }
+    claim result.lines().size == expected.size
+    claim every at, row in expected { result.lines()[at] == line_for(row) }
 
     // No line of a characterization report can be taken for a production limit, or the reverse.
     claim every line in result.lines() {
       line.ends_with(" [CHARACTERIZATION ONLY]") == @is_characterization()
     }
 
-    proof if @lower is some(lower) and @upper is some(upper) {
-      two_lines(lower.line(:lower, @unit), upper.line(:upper, @unit))
-    }
-
-    @sides().map(((side, limit)) => limit.line(side, @unit)).join("\n")
+    rows = @rows(none)
+    proof if rows.size == 2 { two_lines(rows[0].line(), rows[1].line()) }
+    rows.map(row => row.line()).join("\n")
   }
 }
 
 // A JSON array with an object for each limit.
 pub fn Limits.to_json(self) -> Text uses nothing {
-  claim json.try_decode<List<Row>>(result) is some(rows) and @is_reported_by(rows)
+  claim json.try_decode<List<Row>>(result) is some(rows) and rows == @expected_rows(none)
 
-  json.encode(@rows())
+  json.encode(@rows(none))
 }
 
 // CSV for a spreadsheet, with a header and then a row for each limit.
 pub fn Limits.to_csv(self) -> Text uses nothing {
-  spec expected = @expected_cells()
+  spec expected = @expected_rows(none)
   claim result.starts_with("\u{feff}")
   claim csv.rows(result, ',') returns found
-    and found.size == expected.size
-    and every at, cells in expected { reads_as(found[at], cells) }
-
-  for_spreadsheet(@cells())
-}
-
-fn Limits.cells(self) -> List<List<Text>> {
-  spec expected = @expected_cells()
-  claim result.size == expected.size and every row in 0..result.size {
-    result[row].size == 6 and every column in 0..6 { result[row][column] == expected[row][column] }
-  }
+    and found.size == 1 + expected.size
+    and reads_as(found[0], ["side", "value", "spec_limit", "band", "unit", "mode"])
+    and every at, row in expected { reads_as(found[1 + at], cells_for(row)) }
 
   header: List<Text> = ["side", "value", "spec_limit", "band", "unit", "mode"]
-  [header] + @rows().map(row => row.cells())
-}
-
-fn Row.cells(self) -> List<Text> {
-  [@side.name, shortest(@value), shortest(@spec_limit), shortest(@band), @unit, @mode.name]
+  for_spreadsheet([header] + @rows(none).map(row => row.cells()))
 }
 
 type Side = lower | upper
 
-data Row is Json {
+// A limit as every report gives it: a line of text, a JSON object or a CSV row. Only a plan's rows
+// have a name, and JSON leaves out one that's none.
+type Row {
+  name: Name? = none,
   side: Side,
   value: Measure,
   spec_limit: Measure,
@@ -78,81 +65,111 @@ data Row is Json {
   unit: Text,
   mode: Mode,
 }
+  claim not @unit.has('\n')
 
-fn Limits.rows(self) -> List<Row> {
-  @sides().map(((side, limit)) => Row {
+Row is Json
+
+fn Limits.rows(self, name: read Name?) -> List<Row> {
+  claim identical(result, @expected_rows(name))
+
+  var rows = List<Row>()
+  if @lower is some(limit) { rows.push(limit.row(name, :lower, @unit)) }
+  if @upper is some(limit) { rows.push(limit.row(name, :upper, @unit)) }
+  rows
+}
+
+fn Limit.row(self, name: read Name?, side: Side, unit: Unit) -> Row {
+  proof if unit is :other(unit_name) { name_has_no_line_break(unit_name) }
+  Row {
+    name,
+    side,
+    value: @value,
+    spec_limit: @spec_limit,
+    band: @band,
+    unit: unit.text(),
+    mode: mode_of(@is_characterization),
+  }
+}
+
+fn Row.line(self) -> Text {
+  claim result == line_for(self)
+  claim result.ends_with(" [CHARACTERIZATION ONLY]") == (@mode is :characterization)
+  claim not result.has('\n')
+  claim if @name is none { is_one_line(result) }
+
+  proof if @name is some(name) { name_has_no_line_break(name) }
+  prefix = if @name is some(name) { "{name}: " } else { "" }
+  (value, spec_limit, band) = (shortest(@value), shortest(@spec_limit), shortest(@band))
+  line = "{prefix}{@side} limit {value} {@unit} (spec {spec_limit}, band {band})"
+  marked(line, @mode is :characterization)
+}
+
+fn Row.cells(self) -> List<Text> {
+  (value, spec_limit, band) = (shortest(@value), shortest(@spec_limit), shortest(@band))
+  if @name is some(name) {
+    [name, @side.name, value, spec_limit, band, @unit, @mode.name]
+  } else {
+    [@side.name, value, spec_limit, band, @unit, @mode.name]
+  }
+}
+
+// What follows says what the reports should hold. It repeats the code above on purpose, since one
+// slip in anything that they shared would change both a report and the claims that check it.
+
+// A row for each limit, with a lower limit before its upper one.
+spec fn Limits.expected_rows(self, name: Name?) -> List<Row> {
+  var rows = List<Row>()
+  if @lower is some(limit) { rows = rows + [row_for(name, :lower, limit, @unit)] }
+  if @upper is some(limit) { rows = rows + [row_for(name, :upper, limit, @unit)] }
+  rows
+}
+
+spec fn row_for(name: Name?, side: Side, limit: Limit, unit: Unit) -> Row {
+  // With a claim of its own, this is shown to be a valid Row just once, and not at each use.
+  claim not result.unit.has('\n')
+
+  proof if unit is :other(unit_name) { name_has_no_line_break(unit_name) }
+
+  Row {
+    name,
     side,
     value: limit.value,
     spec_limit: limit.spec_limit,
     band: limit.band,
-    unit: "{@unit}",
-    mode: mode_of(limit.is_characterization),
-  })
+    unit: unit.text(),
+    mode: if limit.is_characterization { :characterization } else { :production },
+  }
 }
 
-fn Limits.sides(self) -> List<(Side, Limit)> {
-  var sides = List<(Side, Limit)>()
-  if @lower is some(limit) { sides.push((:lower, limit)) }
-  if @upper is some(limit) { sides.push((:upper, limit)) }
-  sides
-}
-
-fn Limit.line(self, side: Side, unit: Unit) -> Text {
-  claim result == line_for(self, side.name, unit)
-  claim result.ends_with(" [CHARACTERIZATION ONLY]") == @is_characterization
-  claim is_one_line(result)
-
-  proof if unit is :other(name) { name_has_no_line_break(name) }
-  details = "spec {shortest(@spec_limit)}, band {shortest(@band)}"
-  marked("{side} limit {shortest(@value)} {unit} ({details})", @is_characterization)
-}
-
-// Whether there's just one row for each limit, with its numbers, its unit and its flag.
-spec fn Limits.is_reported_by(self, rows: [Row]) -> Bool {
-  rows.size == @limit_count()
-    and (if @lower is some(limit) { rows[0].shows(:lower, limit, @unit) })
-    and (if @upper is some(limit) { rows[rows.size - 1].shows(:upper, limit, @unit) })
-}
-
-spec fn Row.shows(self, side: Side, limit: Limit, unit: Unit) -> Bool {
-  @side == side
-    and @value == limit.value
-    and @spec_limit == limit.spec_limit
-    and @band == limit.band
-    and @unit == unit.text()
-    and (@mode is :characterization) == limit.is_characterization
-}
-
-spec fn Limits.limit_count(self) -> Int {
-  if @lower is none or @upper is none { 1 } else { 2 }
-}
-
-// A limit's line in the text report.
-spec fn line_for(limit: Limit, side: [u8], unit: Unit) -> [u8] {
-  side
+spec fn line_for(row: Row) -> [u8] {
+  prefix: [u8] = if row.name is some(name) { name + ": " } else { "" }
+  prefix
+    + side_word(row.side)
     + " limit "
-    + shortest(limit.value)
+    + shortest(row.value)
     + " "
-    + unit.text()
+    + row.unit
     + " (spec "
-    + shortest(limit.spec_limit)
+    + shortest(row.spec_limit)
     + ", band "
-    + shortest(limit.band)
+    + shortest(row.band)
     + ")"
-    + mark_for(limit)
+    + mark_if(row.mode is :characterization)
 }
 
-spec fn mark_for(limit: Limit) -> [u8] { mark_if(limit.is_characterization) }
-
-// The CSV's header, and then a row for each limit that ends with its flag.
-spec fn Limits.expected_cells(self) -> [[[u8]]] {
-  var rows: [[[u8]]] = [["side", "value", "spec_limit", "band", "unit", "mode"]]
-  if @lower is some(limit) { rows = rows + [cells_for(limit, "lower", @unit)] }
-  if @upper is some(limit) { rows = rows + [cells_for(limit, "upper", @unit)] }
-  rows
+spec fn cells_for(row: Row) -> [[u8]] {
+  mode: [u8] = if row.mode is :characterization { "characterization" } else { "production" }
+  cells: [[u8]] = [
+    side_word(row.side),
+    shortest(row.value),
+    shortest(row.spec_limit),
+    shortest(row.band),
+    row.unit,
+    mode,
+  ]
+  if row.name is some(name) { [name] + cells } else { cells }
 }
 
-spec fn cells_for(limit: Limit, side: [u8], unit: Unit) -> [[u8]] {
-  mode: [u8] = if limit.is_characterization { "characterization" } else { "production" }
-  [side, shortest(limit.value), shortest(limit.spec_limit), shortest(limit.band), unit.text(), mode]
+spec fn side_word(side: Side) -> [u8] {
+  if side is :lower { "lower" } else { "upper" }
 }

@@ -4,7 +4,7 @@ part of guardband
 
 const characterization_mark = " [CHARACTERIZATION ONLY]"
 
-fn marked(text: Str, is_characterization: Bool) -> Text {
+fn marked(take text: Text, is_characterization: Bool) -> Text {
   if is_characterization { text + characterization_mark } else { text }
 }
 
