@@ -21,10 +21,9 @@ pub type Risk = Probability where 0 < it < 0.5
 pub type Rule = fraction(Fraction) | false_accept_risk(Risk)
 
 fn band_for_risk(tolerance: Tolerance, standard_deviation: F64, target: Risk) -> Int? {
-  // `check_tolerance` has seen to this, so the width can't be negative.
-  proved require if tolerance.lower is some(lower) and tolerance.upper is some(upper) {
-    lower < upper
-  }
+  // `check_tolerance` has seen to this, so the width can't be negative. As a `proved require`, it
+  // would make `stet add` prove the package's claims, which takes each importer half a minute.
+  require if tolerance.lower is some(lower) and tolerance.upper is some(upper) { lower < upper }
 
   if tolerance.lower is some(lower) and tolerance.upper is some(upper) {
     width = u64(i128(upper.units) - lower.units)
