@@ -116,6 +116,7 @@ A fraction above 1 is refused as `:too_far_outside`, so 50 typed for 50% gives n
 
 In JSON and CSV, a widened limit's `mode` is `characterization` in place of `production`. A limit's `value` is a bare number, so if you write a report of your own, print the limit and not its value.
 
+### Forbidding the marked call
 To forbid the call, put this in your project's package.stet. No program of the project that makes the call will then build, even if it does so through another package, and whatever name this package was added under. Only a package that you mark `trusted` may need more, as described below.
 ```text
 limits
@@ -232,4 +233,4 @@ No call panics. Passing a value that its type rules out, such as a negative unce
 - That a name, a serial or a unit's name can't run as a formula in the CSV, and that `007` and `3-4` are left as they are.
 - The words of a refusal, and that they include the name at fault.
 - That a part with 10,000 characteristics and 100,000 readings is inspected and reported within 10 seconds. test/large_part.stet takes well under one.
-- That an importing program can forbid the marked call under any name, and can't forge a limit, a plan or an inspection, or change any of their fields. The compiler enforces those, and test/importer.sh and test/other_names.sh try them.
+- That an importing program can forbid the marked call under any name, and can't forge a limit, a plan or an inspection, or change any of their fields. The compiler enforces those, and test/ban.sh and test/forgery.sh try them.

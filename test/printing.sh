@@ -1,15 +1,9 @@
 #!/bin/sh
 # Prints the package's values from a project that has added it. Stet lets the package's own tests
 # print things that an importer can't, so they wouldn't notice if one stopped printing.
-set -e
+. test/projects.sh
 
-package=$PWD
-app=$(mktemp -d)
-trap 'rm -rf "$app"' EXIT
-cd "$app"
-mkdir src
-cp "$package/package.stet" .
-stet add "$package" quality/guardband
+new_project app quality/guardband
 
 cat > src/main.stet <<'END'
 import json { Json }
@@ -26,15 +20,11 @@ fn main() {
   Console.print("{instrument}\n{json.encode(instrument)}")
 }
 END
-stet build
-tmp/main > printed
-diff - printed <<'END'
-Gauge { uncertainty: 0.008000000, coverage_factor: 2.000000000 }
+expect_output 'Gauge { uncertainty: 0.008000000, coverage_factor: 2.000000000 }
 Gauge { uncertainty: 8.000000000, coverage_factor: 2.000000000, unit: um }
 Gauge { uncertainty: 0.500000000, coverage_factor: 2.000000000, unit: other:N·m }
 Instrument { id: "A", gauge: Gauge { uncertainty: 0.008000000, coverage_factor: 2.000000000 } }
-{"id":"A","gauge":{"uncertainty":0.008000000,"coverage_factor":2.000000000}}
-END
+{"id":"A","gauge":{"uncertainty":0.008000000,"coverage_factor":2.000000000}}'
 
 # Every public type prints, alone and inside a record of the importer's. These three never did.
 types=$(sed -nE 's/^pub (data|type) ([A-Za-z]+).*/\2/p' "$package"/*.stet \

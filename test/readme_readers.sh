@@ -1,18 +1,11 @@
 #!/bin/sh
 # Checks that README.md's readers for saved files are the ones that demo/saved_files.tests tries, and
 # that they work in a project that has added the package.
-set -e
+. test/projects.sh
 
-package=$PWD
-app=$(mktemp -d)
-trap 'rm -rf "$app"' EXIT
-cd "$app"
-mkdir src
-cp "$package/package.stet" .
-stet add "$package" quality/guardband
+new_project app quality/guardband
 
-sed -n '/^## Saved tolerances and gauges/,/^```$/p' "$package/README.md" \
-  | sed '1,/^```stet$/d; $d' > src/main.stet
+readme_block 'Saved tolerances and gauges' stet > src/main.stet
 
 without_imports() { sed -n '/^fn /,$p' "$1"; }
 test "$(without_imports src/main.stet)" = "$(without_imports "$package/demo/saved_files.stet")"
@@ -27,5 +20,4 @@ fn main() {
   Console.print("{features[0].tolerance.value == shaft} {instruments[0].gauge.value == micrometer}")
 }
 END
-stet build
-test "$(tmp/main)" = 'true true'
+expect_output 'true true'
