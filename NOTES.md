@@ -18,7 +18,6 @@ The owner has settled these:
 - Converting back never moves an accept limit outward. So 9.958 mm comes back from inches as 9.958000023, which a gauge that shows 0.001 rounds to 9.959. Convert straight from the drawing's unit.
 - The marked call refuses a fraction above 1 whatever the uncertainty, even zero. A tolerance that makes no sense is refused for that first.
 - `:spec_out_of_order` prints "the spec limits are out of order, or don't agree with an end at zero".
-- An older program may have to change if it lists all of a gauge's fields, copies gauges as plain values, or builds one from another language. New bytes needn't open in an older build.
 
 These are our choices:
 - A tolerance is `:spec_out_of_order`, even for the marked call, if its two limits are equal. So is one that ends at zero and has a lower limit, even if that limit is 0 or there's no upper one. So is converting widened limits to a unit in which their spec limits would meet or cross.

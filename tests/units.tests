@@ -37,6 +37,11 @@ test "empty text, or text that can't be a unit's name, gives none" {
   expect Unit.read(each("", "mm\n")) is none
 }
 
+test "as README.md warns, bad text that isn't checked means the tolerance's unit" {
+  gauge = Gauge { uncertainty: 0.008, unit: Unit.read(each("", "um\n")) }
+  expect values(guardband.tighten(shaft, gauge, :fraction(1))) == (9.958, 10.042)
+}
+
 test "each unit is printed under its own name" {
   (unit, name): (Unit, Str) =
     each((:m, "m"), (:mm, "mm"), (:um, "um"), (:inch, "in"), (:thou, "thou"), (:other("kg"), "kg"))
